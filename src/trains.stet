@@ -1,0 +1,74 @@
+// Carts, and the trains that they nest into. A lone cart is a train of one.
+
+import ./grid { Area, Direction, Spot }
+
+pub type Player = you | computer
+
+pub fn Player.rival(self) -> Player {
+  if self == :you { :computer } else { :you }
+}
+
+// A cart has no owner until somebody grabs it.
+pub data Cart { letter: Char, owner: Player? }
+
+// The carts are listed from the rear to the nose, and each fills one square of a straight line.
+pub type Train {
+  pub readonly carts: List<Cart>,
+  pub readonly rear: Spot,
+  pub readonly facing: Direction,
+  pub readonly is_held: Bool,
+}
+  claim @carts.size > 0
+  claim if @is_held { @carts[0].owner is not none }
+
+pub fn Train.stray(letter: Char, spot: Spot, facing: Direction) -> Train {
+  Train { carts: [Cart { letter, owner: none }], rear: spot, facing, is_held: false }
+}
+
+pub fn Train.size(self) -> Int { @carts.size }
+
+// Control isn't stored, so it can't disagree with the rear cart.
+pub fn Train.owner(self) -> Player? { @carts[0].owner }
+
+pub fn Train.is_held_by(self, player: Player) -> Bool { @is_held and @owner() == player }
+
+// The deposit in dollars. The first cart is worth $1, the second $2, and so on.
+pub fn Train.worth(self) -> Int { @size() * (@size() + 1) / 2 }
+
+pub fn Train.nose(self) -> Spot { @rear.toward(@facing, @size() - 1) }
+
+pub fn Train.area(self) -> Area { Area.between(@rear, @nose()) }
+
+// A train swings around its rear cart, and sweeps a square that's as wide as the train is long.
+pub fn Train.turning_room(self, direction: Direction) -> Area {
+  Area.between(@rear, @nose().toward(direction, @size() - 1))
+}
+
+pub fn Train.shifted(self, direction: Direction) -> Train {
+  Train { ..self, rear: @rear.toward(direction) }
+}
+
+pub fn Train.turned(self, facing: Direction) -> Train { Train { ..self, facing } }
+
+pub fn Train.grabbed(self, player: Player) -> Train {
+  proved require @owner() != player.rival()
+
+  var carts = @carts
+  carts[0].owner = player
+  Train { ..self, carts, is_held: true }
+}
+
+pub fn Train.released(self) -> Train { Train { ..self, is_held: false } }
+
+pub fn Train.can_join(self, ahead: Train) -> Bool {
+  @facing == ahead.facing and @nose().toward(@facing) == ahead.rear
+}
+
+// Nobody moves when two trains join, but whoever held the one ahead loses their grip.
+pub fn Train.joined(self, ahead: Train) -> Train {
+  proved require @facing == ahead.facing and @rear.toward(@facing, @size()) == ahead.rear
+  claim result.carts == @carts + ahead.carts
+  claim result.owner() == @owner()
+
+  Train { ..self, carts: @carts + ahead.carts }
+}
