@@ -1,6 +1,7 @@
 // Short ways to set up a position.
 
 import ./grid { Direction, Spot }
+import ./lots { Attendants, Lot }
 import ./trains { Player, Train }
 
 pub fn at(column: Int, row: Int) -> Spot { Spot { column, row } }
@@ -22,4 +23,11 @@ pub fn held(player: Player, letters: Str, rear: Spot, facing: Direction) -> Trai
 
 pub fn released(player: Player, letters: Str, rear: Spot, facing: Direction) -> Train {
   held(player, letters, rear, facing).released()
+}
+
+// An attendant who holds none of the trains stands in a top corner.
+pub fn lot_of(loose: [Train]) -> Lot {
+  you = loose.first_where(train => train.is_held_by(:you))?.rear else at(0, 0)
+  computer = loose.first_where(train => train.is_held_by(:computer))?.rear else at(8, 0)
+  Lot.new(loose, Attendants { you, computer })
 }
