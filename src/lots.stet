@@ -15,10 +15,15 @@ pub type Lot {
   attendants: Attendants,
 }
 
+// With a train in hand, `go` pushes it, pulls it back or turns it, depending on the way it faces.
 pub type Move = go(Direction) | grab | release
+
+pub type Event = joined(behind: Train, ahead: Train) | returned(Train) | lost(Train)
 
 pub table Refusal | message: Str {
   edge_of_lot     | "that's the edge of the lot"
+  blocked         | "a cart is in the way, and you can only join one that faces the same way, from behind"
+  no_room_to_turn | "there's no room to turn, since a train sweeps a square as wide as it is long"
   hands_full      | "you're already holding a train"
   empty_handed    | "you aren't holding a train"
   no_handle       | "there's no rear cart on your square"
@@ -39,12 +44,22 @@ pub fn Lot.find_held(self, player: Player) -> Int? {
   @loose.find_where(train => train.is_held_by(player))
 }
 
-pub fn Lot.play(edit self, player: Player, move: Move) {
+// In dollars.
+pub fn Lot.earnings(self, player: Player) -> Int {
+  @returned.sum(train => if train.owner() == player { train.worth() } else { 0 })
+}
+
+pub fn Lot.play(edit self, player: Player, move: Move) -> Event? {
   match move {
-    :go(direction) => @walk(player, direction)
+    :go(direction) => {
+      if @find_held(player) is some(index) { return @steer(player, index, direction) }
+      @walk(player, direction)
+    }
     :grab => @grab(player)
     :release => @release(player)
   }
+
+  none
 }
 
 fn Lot.stand(edit self, player: Player, spot: Spot) {
@@ -52,7 +67,6 @@ fn Lot.stand(edit self, player: Player, spot: Spot) {
 }
 
 fn Lot.walk(edit self, player: Player, direction: Direction) {
-  if @find_held(player) is not none { fail Refusal.hands_full }
   spot = @spot_of(player).toward(direction)
   if not spot.is_in_lot() { fail Refusal.edge_of_lot }
   @stand(player, spot)
@@ -69,4 +83,57 @@ fn Lot.grab(edit self, player: Player) {
 fn Lot.release(edit self, player: Player) {
   index = @find_held(player) else fail Refusal.empty_handed
   @loose[index] = @loose[index].released()
+}
+
+fn Lot.steer(edit self, player: Player, index: Int, direction: Direction) -> Event? {
+  train = @loose[index]
+  if direction == train.facing {
+    if train.is_at_bank() and train.is_aimed_at_bay() { return @leave(index) }
+    if @find_ahead(index) is some(ahead) { return @join(index, ahead) }
+  } else if direction != grid.opposite(train.facing) {
+    room = train.turning_room(direction)
+    if not room.is_in_lot() or not @is_clear(room, index) { fail Refusal.no_room_to_turn }
+    @loose[index] = train.turned(direction)
+    return none
+  }
+
+  moved = train.shifted(direction)
+  if not moved.area().is_in_lot() { fail Refusal.edge_of_lot }
+  if not @is_clear(moved.area(), index) { fail Refusal.blocked }
+  @stand(player, moved.rear)
+  @loose[index] = moved
+  none
+}
+
+// Whether no train is in the area, apart from the one that's about to move.
+fn Lot.is_clear(self, area: Area, mover: Int) -> Bool {
+  for index, train in @loose {
+    if index != mover and train.area().overlaps(area) { return false }
+  }
+
+  true
+}
+
+fn Lot.find_ahead(self, index: Int) -> Int? {
+  @loose.find_where(ahead => @loose[index].can_join(ahead))
+}
+
+fn Lot.join(edit self, index: Int, ahead_index: Int) -> Event {
+  behind = @loose[index]
+  ahead = @loose[ahead_index]
+  @loose[index] = behind.joined(ahead)
+  _ = @loose.remove(ahead_index)
+  :joined(behind, ahead)
+}
+
+// Takes a train over the bank, all in one piece.
+fn Lot.leave(edit self, index: Int) -> Event {
+  train = @loose.remove(index).released()
+  if train.is_aimed_at_bay() {
+    @returned.push(train)
+    :returned(train)
+  } else {
+    @lost.push(train)
+    :lost(train)
+  }
 }

@@ -44,6 +44,11 @@ pub fn Train.turning_room(self, direction: Direction) -> Area {
   Area.between(@rear, @nose().toward(direction, @size() - 1))
 }
 
+// Whether rolling straight down would take the train nose first into a bay.
+pub fn Train.is_aimed_at_bay(self) -> Bool { @facing == :south and grid.is_bay(@rear.column) }
+
+pub fn Train.is_at_bank(self) -> Bool { @area().bottom == grid.height - 1 }
+
 pub fn Train.shifted(self, direction: Direction) -> Train {
   Train { ..self, rear: @rear.toward(direction) }
 }
