@@ -62,6 +62,38 @@ pub fn Lot.play(edit self, player: Player, move: Move) -> Event? {
   none
 }
 
+// Every unattended train slides one square downhill, whichever way it faces. The lowest goes
+// first, so a train is never held up by one that's about to roll out of its way.
+pub fn Lot.roll(edit self) -> List<Event> {
+  var unattended = @loose.filter(train => not train.is_held), events = List<Event>()
+  unattended.sort_by(train => (-train.area().bottom, train.rear.column))
+  for rolling in unattended {
+    index = @loose.find_where(train => train.rear == rolling.rear)
+      else panic("a train stays where it is until it's its turn to roll")
+    if @roll_train(index) is some(event) { events.push(event) }
+  }
+
+  events
+}
+
+// The attendants let go, and everything rolls over the bank. Trains that all roll at once never
+// meet, so each one's fate is settled by where it stands.
+pub fn Lot.roll_out(edit self) -> List<Event> {
+  var events = List<Event>()
+  while not @loose.is_empty() { events.push(@leave(0)) }
+  events
+}
+
+fn Lot.roll_train(edit self, index: Int) -> Event? {
+  train = @loose[index]
+  if train.is_at_bank() { return @leave(index) }
+  if train.facing == :south and @find_ahead(index) is some(ahead) { return @join(index, ahead) }
+
+  moved = train.shifted(:south)
+  if @is_clear(moved.area(), index) { @loose[index] = moved }
+  none
+}
+
 fn Lot.stand(edit self, player: Player, spot: Spot) {
   if player == :you { @attendants.you = spot } else { @attendants.computer = spot }
 }

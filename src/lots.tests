@@ -81,3 +81,54 @@ test "nobody pushes a train into the river, or backs one into a bay" {
   expect_refused(lot_of([held(:you, "AB", at(3, 10), :south)]), :go(:south), :edge_of_lot)
   expect_refused(lot_of([held(:you, "AB", at(2, 11), :north)]), :go(:south), :edge_of_lot)
 }
+
+fn rolled(loose: [Train]) -> Lot {
+  var lot = lot_of(loose)
+  _ = lot.roll()
+  lot
+}
+
+test "unattended trains roll together, and a held one stays" {
+  facing = each(Direction.all)
+  yours = held(:you, "D", at(7, 7), facing)
+  lot = rolled([stray("A", at(3, 3), facing), released(:computer, "B", at(3, 4), facing), yours])
+  expect lot.loose
+    == [stray("A", at(3, 4), facing), released(:computer, "B", at(3, 5), facing), yours]
+}
+
+test "a held train holds up everything that rests on it" {
+  pile = [
+    stray("A", at(4, 2), :south),
+    stray("BC", at(3, 3), :east),
+    held(:you, "D", at(3, 4), :east),
+  ]
+
+  expect rolled(pile).loose == pile
+}
+
+test "a train that rolls into the back of a held one takes it" {
+  yours = held(:you, "BC", at(3, 4), :south)
+  theirs = released(:computer, "A", at(3, 3), :south)
+  lot = rolled([yours, theirs])
+  expect lot.loose == [theirs.joined(yours)]
+  expect lot.find_held(:you) is none
+
+  expect rolled([yours, stray("A", at(3, 3), :south)]).loose.map(train => train.owner()) == [none]
+}
+
+test "a train that rolls backward joins nothing" {
+  pair = [stray("A", at(3, 3), :north), held(:you, "B", at(3, 4), :north)]
+  expect rolled(pair).loose == pair
+}
+
+test "a train rolls into a bay only nose first, and otherwise into the river" {
+  lot = rolled([
+    released(:you, "AB", at(2, 10), :south),
+    stray("C", at(6, 11), :south),
+    released(:computer, "DE", at(4, 10), :south),
+  ])
+
+  expect lot.returned.map(train => train.size()) == [2, 1] and lot.lost.size == 1
+  expect lot.earnings(:you) == 3 and lot.earnings(:computer) == 0
+  expect rolled([released(:you, "A", at(2, 11), each(:north, :east, :west))]).lost.size == 1
+}
