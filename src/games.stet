@@ -1,0 +1,71 @@
+// Turns, rounds and the end of the game.
+
+import random
+import ./grid { Direction, Spot }
+import ./lots { Attendants, Event, Lot, Move }
+import ./trains { Player, Train }
+
+pub const moves_per_turn = 5
+pub const last_round = 16
+
+const letters = "ABCDEFGHIJKLMNOP"
+const rows_with_carts = 7
+
+pub type Game {
+  pub readonly lot: Lot,
+  pub readonly round: Int = 1,
+  pub readonly turn: Player = :you,
+  pub readonly moves_left: Int = moves_per_turn,
+}
+
+pub type OutOfMoves {}
+
+pub fn Game.new(take lot: Lot) -> Game { Game { lot } }
+
+// Scatters the carts over the upper part of the lot. Each has a twin across the middle column, so
+// that neither attendant starts on the better side.
+pub fn deal(seed: Int) -> Game {
+  var rng = random.new(seed), spots = List<Spot>(), loose = List<Train>()
+  for row in 0..rows_with_carts {
+    for column in 0..grid.width / 2 { spots.push(Spot { column, row }) }
+  }
+
+  names = letters.char_list()
+  for pair, spot in rng.sample(spots, names.size / 2) {
+    facing = Direction.all[rng.below(Direction.all.size)]
+    twin_facing = if facing is :east | :west { grid.opposite(facing) } else { facing }
+    loose.push(Train.stray(names[2 * pair], spot, facing))
+    loose.push(Train.stray(names[2 * pair + 1], mirrored(spot), twin_facing))
+  }
+
+  start = Spot { column: 2, row: 3 }
+  Game.new(Lot.new(loose, Attendants { you: start, computer: mirrored(start) }))
+}
+
+fn mirrored(spot: Spot) -> Spot { Spot { ..spot, column: grid.width - 1 - spot.column } }
+
+pub fn Game.is_over(self) -> Bool { @lot.loose.is_empty() }
+
+// Returns none for a tie.
+pub fn Game.leader(self) -> Player? {
+  lead = @lot.earnings(:you) - @lot.earnings(:computer)
+  if lead > 0 { :you } else if lead < 0 { :computer } else { none }
+}
+
+// Makes one move for whoever has the turn.
+pub fn Game.play(edit self, move: Move) -> Event? {
+  if @moves_left == 0 { fail OutOfMoves {} }
+  event = @lot.play(@turn, move)
+  @moves_left -= 1
+  event
+}
+
+// A round is your turn and then the computer's. Returns what the slope did, if the round ended.
+pub fn Game.end_turn(edit self) -> List<Event> {
+  @turn = @turn.rival()
+  @moves_left = moves_per_turn
+  if @turn == :computer { return [] }
+  if @round == last_round { return @lot.roll_out() }
+  @round += 1
+  @lot.roll()
+}

@@ -1,0 +1,42 @@
+import ./helpers { at, held, lot_of, stray }
+
+test "a deal is sixteen strays on squares of their own, mirrored across the lot" (seed: Int) {
+  lot = deal(seed).lot
+  expect lot == deal(seed).lot
+  expect Set.of(lot.letters).size == 16 and Set.of(lot.loose.map(train => train.rear)).size == 16
+  for train in lot.loose {
+    expect train.owner() is none and train.rear.is_in_lot()
+    twin_nose = mirrored(train.rear.toward(train.facing))
+    expect lot.loose.any(
+      twin => twin.rear == mirrored(train.rear) and twin.rear.toward(twin.facing) == twin_nose
+    )
+  }
+}
+
+test "a turn has five moves, and a refused one isn't counted" {
+  var game = Game.new(lot_of([stray("A", at(4, 4), :east)]))
+  expect game.play(:grab) fails lots.Refusal(_)
+  for _ in 0..5 { _ = game.play(:go(:south)) }
+  expect game.play(:go(:south)) fails OutOfMoves {}
+  expect game.lot.spot_of(:you) == at(0, 5)
+}
+
+test "the carts roll once both attendants have had a turn" {
+  var game = Game.new(lot_of([stray("A", at(4, 4), :east)]))
+  _ = game.end_turn()
+  expect game.turn == :computer and game.round == 1 and game.lot.loose[0].rear == at(4, 4)
+  _ = game.end_turn()
+  expect game.turn == :you and game.round == 2 and game.lot.loose[0].rear == at(4, 5)
+}
+
+test "at closing time, held trains roll into a bay or the river" {
+  var game =
+    Game.new(lot_of([held(:you, "AB", at(2, 0), :south), held(:computer, "CDE", at(5, 0), :south)]))
+  for _ in 0..2 * last_round {
+    expect not game.is_over() and game.leader() is none
+    _ = game.end_turn()
+  }
+
+  expect game.is_over() and game.leader() == :you
+  expect game.lot.earnings(:you) == 3 and game.lot.lost.map(train => train.size()) == [3]
+}
