@@ -1,0 +1,107 @@
+// The computer tries every way to spend its turn, and keeps the one that leaves it best placed.
+// It moves only through the game's own rules, so rear attacks and releases need no special cases.
+
+import ./games { Game }
+import ./grid { Direction, Spot }
+import ./lots { Lot, Move }
+import ./trains { Player, Train }
+
+pub type Level = easy | hard
+
+const all_moves: List<Move> = [:release, :grab, :go(:south), :go(:east), :go(:west), :go(:north)]
+
+// How many of its best-looking turns the hard level tests against the rival's replies.
+const shortlist_size = 24
+
+// One way to spend a turn. `after` is the game once that turn has ended.
+type Plan { moves: List<Move>, after: Game, outlook: Int }
+
+// Chooses moves for whoever has the turn, which ends after them.
+pub fn choose_moves(game: Game, level: Level) -> List<Move> {
+  var plans = all_plans(game)
+  plans.sort_by(plan => -plan.outlook)
+  best = match level {
+    :easy => plans.first()
+    :hard => plans.first_items(shortlist_size).max_by(plan => outlook_after_reply(plan))
+  }
+
+  best?.moves else panic("passing is always a plan")
+}
+
+fn outlook_after_reply(plan: Plan) -> Int {
+  -(all_plans(plan.after).map(reply => reply.outlook).max() else panic("passing is always a plan"))
+}
+
+// Searches breadth first, so each position that can be reached gets one of its shortest routes.
+fn all_plans(game: Game) -> List<Plan> {
+  var plans = List<Plan>(), seen = Set.of([game.lot]), queue = Deque<(List<Move>, Game)>()
+  queue.push_back(([], game))
+  while queue.pop_front() is some((moves, reached)) {
+    for move in all_moves {
+      var next = reached
+      _ = next.play(move) catch _ { continue }  // The rules refuse it.
+      if seen.add(next.lot) { queue.push_back((moves + [move], next)) }
+    }
+
+    var after = reached
+    _ = after.end_turn()
+    outlook = prospects(after.lot, game.turn) - prospects(after.lot, game.turn.rival())
+    plans.push(Plan { moves, after, outlook })
+  }
+
+  plans
+}
+
+// A guess at what the player will end up with, in cents. It counts the deposits that are paid, the
+// trains that are on their way, and the best one that the player could fetch next.
+fn prospects(lot: Lot, player: Player) -> Int {
+  var cents = 100 * lot.earnings(player), best_errand = 0
+  spot = lot.spot_of(player)
+  busy_for = if lot.find_held(player) is some(index) {
+    moves_to_aim(lot.loose[index]) + 1
+  } else {
+    0
+  }
+
+  for train in lot.loose {
+    if train.owner() == player.rival() { continue }
+    if train.owner() == player and train.is_aimed_at_bay() {
+      cents += train.worth() * (90 - rows_to_bank(train))
+    } else if train.is_held {
+      cents += train.worth() * max(78 - 4 * moves_to_aim(train), 10)
+    } else {
+      best_errand = max(best_errand, errand_value(train, busy_for + distance(spot, train.rear)))
+    }
+  }
+
+  cents + best_errand
+}
+
+// What it's worth to go and grab a train that's so many moves away, while it rolls.
+fn errand_value(train: Train, moves_away: Int) -> Int {
+  if moves_away / games.moves_per_turn > rows_to_bank(train) { return 0 }
+  train.worth() * max(66 - 3 * (moves_away + moves_to_aim(train)), 1)
+}
+
+// Roughly how many moves it takes to aim a train at a bay, if no other train is in the way.
+fn moves_to_aim(train: Train) -> Int {
+  if train.is_aimed_at_bay() { return 0 }
+  is_sideways = train.facing is :east | :west
+  var fewest = grid.width + grid.height
+  for column in 0..grid.width {
+    if not grid.is_bay(column) { continue }
+    at_bay = Spot { column, row: 0 }.toward(train.facing, train.size() - 1)
+    turns = if not is_sideways { 2 } else if at_bay.is_in_lot() { 1 } else { 3 }
+    fewest = min(fewest, (column - train.rear.column).abs() + turns)
+  }
+
+  // A train that's too near the bank to swing south has to be taken uphill first.
+  rows_short = train.rear.row + train.size() - grid.height
+  if rows_short > 0 { fewest + rows_short + 2 } else { fewest }
+}
+
+fn rows_to_bank(train: Train) -> Int { grid.height - 1 - train.area().bottom }
+
+fn distance(from: Spot, to: Spot) -> Int {
+  (from.column - to.column).abs() + (from.row - to.row).abs()
+}

@@ -1,0 +1,73 @@
+import ./helpers { at, held, lot_of, released, stray }
+
+fn play_turn(edit game: Game, level: Level) {
+  for move in choose_moves(game, level) { _ = game.play(move) }
+  _ = game.end_turn()
+}
+
+// Plays the computer's first turn, after which the carts roll once.
+fn after_its_turn(loose: [Train], level: Level) -> Lot {
+  var game = Game.new(lot_of(loose))
+  _ = game.end_turn()
+  play_turn(edit game, level)
+  game.lot
+}
+
+test "it attacks a train from the rear" {
+  lot = after_its_turn(
+    [held(:computer, "A", at(2, 1), :east), held(:you, "BCD", at(4, 3), :south)],
+    each(Level.all),
+  )
+
+  // Two pushes, a turn, another push and then the join.
+  expect lot.loose.size == 1 and lot.loose[0].owner() == :computer
+}
+
+test "it releases a train that will roll home, and goes for another" {
+  lot = after_its_turn(
+    [held(:computer, "AB", at(6, 4), :south), stray("CD", at(7, 2), :west)],
+    each(Level.all),
+  )
+
+  expect lot.loose[0].is_aimed_at_bay() and not lot.loose[0].is_held
+  expect lot.loose[1].is_held_by(:computer)
+}
+
+test "the hard level doesn't leave a train where you can take it" {
+  lot = after_its_turn(
+    [
+      held(:you, "A", at(6, 2), :south),
+      held(:computer, "BCDE", at(6, 4), :south),
+      stray("FG", at(7, 4), :south),
+    ],
+    :hard,
+  )
+
+  expect lot.earnings(:computer) == 10
+}
+
+test "it finishes a game against an attendant who never moves, well before closing time" {
+  var game = games.deal(each(0..10))
+  while not game.is_over() {
+    _ = game.end_turn()
+    play_turn(edit game, :easy)
+  }
+
+  expect game.round < games.last_round and game.lot.earnings(:computer) >= 10
+}
+
+test "the hard level outearns the easy one, from either seat" {
+  set_time_limit(120s)
+  hard_seat = each(Player.all)
+  var lead = 0
+  for seed in 0..6 {
+    var game = games.deal(seed)
+    while not game.is_over() {
+      play_turn(edit game, if game.turn == hard_seat { :hard } else { :easy })
+    }
+
+    lead += game.lot.earnings(hard_seat) - game.lot.earnings(hard_seat.rival())
+  }
+
+  expect lead > 0
+}
