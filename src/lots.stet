@@ -35,6 +35,8 @@ pub fn Lot.new(take loose: List<Train>, attendants: Attendants) -> Lot {
   Lot { letters, loose, returned: [], lost: [], attendants }
 }
 
+pub fn count_carts(group: [Train]) -> Int { group.sum(train => train.size()) }
+
 pub fn Lot.spot_of(self, player: Player) -> Spot {
   if player == :you { @attendants.you } else { @attendants.computer }
 }
