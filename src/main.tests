@@ -1,0 +1,34 @@
+import server/scenarios { run_command }
+
+fn with_tool(scene: fn()) { scenarios.run(main, autostart: false, scene) }
+
+test "a seed gives the same game each time" with scenarios {
+  with_tool(() => {
+    input = "pass\n".repeat(games.last_round)
+    run = run_command("--seed 7", input: input)
+    expect run.exit_code == 0 and run.stderr == ""
+    expect run.stdout.lines().last()?.starts_with("The computer wins") == true
+    expect run_command("--seed 7", input: input) == run
+  })
+}
+
+test "quitting and the end of the input both leave the game unfinished" with scenarios {
+  input = each("quit\npass\n", "")
+  with_tool(() => {
+    run = run_command("--level hard", input: input)
+    expect run.exit_code == 0 and not run.stdout.contains("The computer plays")
+    expect run.stdout.ends_with("You clock off, and leave the game unfinished.\n")
+  })
+}
+
+test "a line that isn't text is only a bad command" with scenarios {
+  with_tool(() => {
+    run = run_command("", input: [0xff, 0x1b, '\n'])
+    expect run.exit_code == 0 and run.stdout.contains("I don't know that command.")
+  })
+}
+
+test "a wrong option is refused" with scenarios {
+  arguments = each("--level impossible", "--seed x")
+  with_tool(() => { expect run_command(arguments).exit_code == 2 })
+}

@@ -1,0 +1,61 @@
+#!/usr/bin/env python3
+"""Plays whole games against the built program by following its hints.
+
+Each line is sent only after its prompt has arrived, as it would be at a terminal.
+"""
+import os
+import re
+import signal
+import subprocess
+
+signal.alarm(120)  # A prompt that never arrives fails the test.
+
+
+def read_reply(game):
+    """Returns the lines up to the next prompt, or up to the end of the game."""
+    lines = []
+    while line := game.stdout.readline():
+        assert line.endswith("\n"), line
+        lines.append(line.rstrip("\n"))
+        if line.endswith("help):\n"):
+            break
+    return lines
+
+
+def ask(game, line):
+    game.stdin.write(line + "\n")
+    game.stdin.flush()
+    return read_reply(game)
+
+
+def play(arguments):
+    game = subprocess.Popen(
+        [os.environ["PROGRAM"], *arguments], stdin=subprocess.PIPE, stdout=subprocess.PIPE, text=True
+    )
+    reply = read_reply(game)
+    lines = list(reply)
+    while reply[-1].endswith("help):"):
+        reply = ask(game, ask(game, "hint")[0].removeprefix("Try: "))
+        lines += reply
+    assert game.wait() == 0
+
+    text = "\n".join(lines)
+    assert "Nothing has moved" not in text, text
+    counts = re.findall(r"Carts: (\d+) loose, (\d+) returned, (\d+) lost", text)
+    assert all(sum(map(int, count)) == 16 for count in counts) and counts[-1][0] == "0", text
+
+    yours = sum(map(int, re.findall(r"you collect \$(\d+)", text)))
+    theirs = sum(map(int, re.findall(r"the computer collects \$(\d+)", text)))
+    if yours > theirs:
+        verdict = f"You win, ${yours} to ${theirs}!"
+    elif yours < theirs:
+        verdict = f"The computer wins, ${theirs} to ${yours}."
+    else:
+        verdict = f"It's a tie, at ${yours} each."
+    assert lines[-1] == verdict, text
+    return text
+
+
+for seed in range(10):
+    for level in ["easy", "hard"]:
+        play(["--seed", str(seed), "--level", level])
