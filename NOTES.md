@@ -4,7 +4,7 @@
 SPEC.md is a short brief, so the size of the lot, the moves and the prices are decided here. These are the readings that the owner might want otherwise.
 - **Does a train stay yours after you release it?** Yes. The rear cart is still yours, so the train pays you if it rolls home, and your rival can only take it from behind.
 - **Who controls a train when a stray cart rolls into its back?** Nobody, since nobody owns the rear cart. Either attendant may grab it.
-- **What if an attendant holds a train forever?** The brief's ending would never come. So the store closes after a fixed round, both attendants let go, and what's left rolls into a bay or the river.
+- **What if an attendant holds a train forever?** The brief's ending would never come. So the store closes after a fixed round, both attendants let go, and what's left rolls into the bay or the river.
 
 ## Rules that must always hold
 1. Every cart is counted exactly once, as loose, returned or lost.

@@ -83,21 +83,16 @@ fn errand_value(train: Train, moves_away: Int) -> Int {
   train.worth() * max(66 - 3 * (moves_away + moves_to_aim(train)), 1)
 }
 
-// Roughly how many moves it takes to aim a train at a bay, if no other train is in the way.
+// Roughly how many moves it takes to aim a train at the bay, if no other train is in the way.
 fn moves_to_aim(train: Train) -> Int {
   if train.is_aimed_at_bay() { return 0 }
-  is_sideways = train.facing is :east | :west
-  var fewest = grid.width + grid.height
-  for column in 0..grid.width {
-    if not grid.is_bay(column) { continue }
-    at_bay = Spot { column, row: 0 }.toward(train.facing, train.size() - 1)
-    turns = if not is_sideways { 2 } else if at_bay.is_in_lot() { 1 } else { 3 }
-    fewest = min(fewest, (column - train.rear.column).abs() + turns)
-  }
+  nose_in_lane = Spot { column: grid.bay_column, row: 0 }.toward(train.facing, train.size() - 1)
+  turns = if train.facing is :north | :south { 2 } else if nose_in_lane.is_in_lot() { 1 } else { 3 }
+  moves = (grid.bay_column - train.rear.column).abs() + turns
 
   // A train that's too near the bank to swing south has to be taken uphill first.
   rows_short = train.rear.row + train.size() - grid.height
-  if rows_short > 0 { fewest + rows_short + 2 } else { fewest }
+  if rows_short > 0 { moves + rows_short + 2 } else { moves }
 }
 
 fn rows_to_bank(train: Train) -> Int { grid.height - 1 - train.area().bottom }

@@ -25,7 +25,7 @@ test "it attacks a train from the rear" {
 
 test "it releases a train that will roll home, and goes for another" {
   lot = after_its_turn(
-    [held(:computer, "AB", at(6, 4), :south), stray("CD", at(7, 2), :west)],
+    [held(:computer, "AB", at(4, 4), :south), stray("CD", at(5, 2), :west)],
     each(Level.all),
   )
 
@@ -36,9 +36,9 @@ test "it releases a train that will roll home, and goes for another" {
 test "the hard level doesn't leave a train where you can take it" {
   lot = after_its_turn(
     [
-      held(:you, "A", at(6, 2), :south),
-      held(:computer, "BCDE", at(6, 4), :south),
-      stray("FG", at(7, 4), :south),
+      held(:you, "A", at(4, 2), :south),
+      held(:computer, "BCDE", at(4, 4), :south),
+      stray("FG", at(5, 4), :south),
     ],
     :hard,
   )
@@ -60,7 +60,7 @@ test "the hard level outearns the easy one, from either seat" {
   set_time_limit(120s)
   hard_seat = each(Player.all)
   var lead = 0
-  for seed in 0..6 {
+  for seed in 0..30 {  // One capture swings a game, so a few games would show little.
     var game = games.deal(seed)
     while not game.is_over() {
       play_turn(edit game, if game.turn == hard_seat { :hard } else { :easy })

@@ -22,27 +22,21 @@ pub type OutOfMoves {}
 
 pub fn Game.new(take lot: Lot) -> Game { Game { lot } }
 
-// Scatters the carts over the upper part of the lot. Each has a twin across the middle column, so
-// that neither attendant starts on the better side.
+// Scatters the carts over the upper part of the lot.
 pub fn deal(seed: Int) -> Game {
   var rng = random.new(seed), spots = List<Spot>(), loose = List<Train>()
   for row in 0..rows_with_carts {
-    for column in 0..grid.width / 2 { spots.push(Spot { column, row }) }
+    for column in 0..grid.width { spots.push(Spot { column, row }) }
   }
 
   names = letters.char_list()
-  for pair, spot in rng.sample(spots, names.size / 2) {
-    facing = Direction.all[rng.below(Direction.all.size)]
-    twin_facing = if facing is :east | :west { grid.opposite(facing) } else { facing }
-    loose.push(Train.stray(names[2 * pair], spot, facing))
-    loose.push(Train.stray(names[2 * pair + 1], mirrored(spot), twin_facing))
+  for index, spot in rng.sample(spots, names.size) {
+    loose.push(Train.stray(names[index], spot, Direction.all[rng.below(Direction.all.size)]))
   }
 
-  start = Spot { column: 2, row: 3 }
-  Game.new(Lot.new(loose, Attendants { you: start, computer: mirrored(start) }))
+  attendants = Attendants { you: Spot { column: 2, row: 3 }, computer: Spot { column: 6, row: 3 } }
+  Game.new(Lot.new(loose, attendants))
 }
-
-fn mirrored(spot: Spot) -> Spot { Spot { ..spot, column: grid.width - 1 - spot.column } }
 
 pub fn Game.is_over(self) -> Bool { @lot.loose.is_empty() }
 

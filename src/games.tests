@@ -1,16 +1,10 @@
 import ./helpers { at, held, lot_of, stray }
 
-test "a deal is sixteen strays on squares of their own, mirrored across the lot" (seed: Int) {
+test "a deal is sixteen strays on squares of their own" (seed: Int) {
   lot = deal(seed).lot
   expect lot == deal(seed).lot
   expect Set.of(lot.letters).size == 16 and Set.of(lot.loose.map(train => train.rear)).size == 16
-  for train in lot.loose {
-    expect train.owner() is none and train.rear.is_in_lot()
-    twin_nose = mirrored(train.rear.toward(train.facing))
-    expect lot.loose.any(
-      twin => twin.rear == mirrored(train.rear) and twin.rear.toward(twin.facing) == twin_nose
-    )
-  }
+  expect lot.loose.all(train => train.owner() is none and train.rear.is_in_lot())
 }
 
 test "a turn has five moves, and a refused one isn't counted" {
@@ -29,9 +23,9 @@ test "the carts roll once both attendants have had a turn" {
   expect game.turn == :you and game.round == 2 and game.lot.loose[0].rear == at(4, 5)
 }
 
-test "at closing time, held trains roll into a bay or the river" {
+test "at closing time, held trains roll into the bay or the river" {
   var game =
-    Game.new(lot_of([held(:you, "AB", at(2, 0), :south), held(:computer, "CDE", at(5, 0), :south)]))
+    Game.new(lot_of([held(:you, "AB", at(4, 0), :south), held(:computer, "CDE", at(5, 0), :south)]))
   for _ in 0..2 * last_round {
     expect not game.is_over() and game.leader() is none
     _ = game.end_turn()

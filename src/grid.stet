@@ -4,8 +4,9 @@
 pub const width = 9
 pub const height = 12
 
-// The return bays are on the bank, below the last row, and open uphill.
-pub fn is_bay(column: Int) -> Bool { column == 2 or column == 6 }
+// The return bay is on the bank, below the last row, and opens uphill. There's only one, so that
+// both attendants need the same lane and can get behind each other.
+pub const bay_column = 4
 
 pub table Direction | east_step: Int | south_step: Int {
   north             | 0              | -1

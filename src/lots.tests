@@ -70,16 +70,16 @@ test "a turn needs its whole square" {
   expect_refused(lot_of([held(:you, "ABC", at(3, 1), :east)]), :go(:north), :no_room_to_turn)
 }
 
-test "a train that's pushed nose first into a bay pays its owner" {
-  var lot = lot_of([held(:you, "ABC", at(each(2, 6), 9), :south)])
+test "a train that's pushed nose first into the bay pays its owner" {
+  var lot = lot_of([held(:you, "ABC", at(4, 9), :south)])
   expect lot.play(:you, :go(:south)) is some(:returned(_))
   expect lot.loose.is_empty() and lot.find_held(:you) is none
   expect lot.earnings(:you) == 6 and lot.earnings(:computer) == 0
 }
 
-test "nobody pushes a train into the river, or backs one into a bay" {
+test "nobody pushes a train into the river, or backs one into the bay" {
   expect_refused(lot_of([held(:you, "AB", at(3, 10), :south)]), :go(:south), :edge_of_lot)
-  expect_refused(lot_of([held(:you, "AB", at(2, 11), :north)]), :go(:south), :edge_of_lot)
+  expect_refused(lot_of([held(:you, "AB", at(4, 11), :north)]), :go(:south), :edge_of_lot)
 }
 
 fn rolled(loose: [Train]) -> Lot {
@@ -121,14 +121,17 @@ test "a train that rolls backward joins nothing" {
   expect rolled(pair).loose == pair
 }
 
-test "a train rolls into a bay only nose first, and otherwise into the river" {
+test "a train rolls into the bay only nose first, and otherwise into the river" {
   lot = rolled([
-    released(:you, "AB", at(2, 10), :south),
-    stray("C", at(6, 11), :south),
-    released(:computer, "DE", at(4, 10), :south),
+    released(:you, "AB", at(4, 10), :south),
+    released(:computer, "D", at(3, 11), :south),
   ])
-
-  expect lot.returned.map(train => train.size()) == [2, 1] and lot.lost.size == 1
+  expect lot.returned.size == 1 and lot.lost.size == 1
   expect lot.earnings(:you) == 3 and lot.earnings(:computer) == 0
-  expect rolled([released(:you, "A", at(2, 11), each(:north, :east, :west))]).lost.size == 1
+  expect rolled([released(:you, "A", at(4, 11), each(:north, :east, :west))]).lost.size == 1
+}
+
+test "a stray that rolls into the bay is returned, and pays nobody" {
+  lot = rolled([stray("C", at(4, 11), :south)])
+  expect lot.returned.size == 1 and lot.earnings(each(Player.all)) == 0
 }

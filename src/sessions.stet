@@ -14,14 +14,14 @@ const rules = """
               Holding a train, push it the way it faces, pull it straight back,
               or turn it to either side. Turning takes a move of its own.
     grab      Take hold of the rear cart on your square, unless it's the computer's.
-    release   Let go. The train is still yours, and pays you if it rolls into a bay.
+    release   Let go. The train is still yours, and pays you if it rolls into the bay.
     pass      End your turn early.
   Also: hint, look, help, quit.
 
   - Push a train into the back of another that faces the same way, and they join.
     Whoever owns the rear cart owns it all, even if the other was held.
   - A train of 1, 2, 3, 4 or 5 carts is worth $1, $3, $6, $10 or $15, and so on.
-    It's returned when it goes into a bay nose first, facing south.
+    It's returned when it goes into the bay nose first, facing south.
   - A train swings around its rear cart. To turn, 3 carts need 3 by 3 clear squares.
   - After each round, every train that nobody holds rolls one square south.
     One that faces south joins a train that it rolls into the back of.

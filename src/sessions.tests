@@ -26,7 +26,7 @@ test "a line with one bad move changes nothing" {
 }
 
 test "the game ends as soon as the last cart is returned" {
-  var session = session_with([held(:you, "AB", at(2, 10), :south)])
+  var session = session_with([held(:you, "AB", at(4, 10), :south)])
   lines = session.respond("sss")
   expect lines[1] == "  A-B is returned, and you collect $3."
   expect lines.last() == "You win, $3 to $0!" and session.is_over()

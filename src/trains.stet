@@ -44,8 +44,8 @@ pub fn Train.turning_room(self, direction: Direction) -> Area {
   Area.between(@rear, @nose().toward(direction, @size() - 1))
 }
 
-// Whether rolling straight down would take the train nose first into a bay.
-pub fn Train.is_aimed_at_bay(self) -> Bool { @facing == :south and grid.is_bay(@rear.column) }
+// Whether rolling straight down would take the train nose first into the bay.
+pub fn Train.is_aimed_at_bay(self) -> Bool { @facing == :south and @rear.column == grid.bay_column }
 
 pub fn Train.is_at_bank(self) -> Bool { @area().bottom == grid.height - 1 }
 

@@ -52,7 +52,7 @@ pub fn picture(game: Game) -> List<Text> {
 fn bank() -> Text {
   var line = "~"
   for column in 0..grid.width {
-    line.add(if grid.is_bay(column) { `~\BAY/` } else { "~~~~~~" })
+    line.add(if column == grid.bay_column { `~\BAY/` } else { "~~~~~~" })
   }
 
   line + "~"

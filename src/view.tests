@@ -23,7 +23,7 @@ test "the picture shows each cart in its square, with its train's owner" {
     |   .     .     .     .     .     .     .     .     .  |
     |   .     .     .     .     .     .     .     .     .  |
     |   H^    .     .     .     .     .     .     .     .  |
-    ~~~~~~~~~~~~~~\\BAY/~~~~~~~~~~~~~~~~~~~\\BAY/~~~~~~~~~~~~~
+    ~~~~~~~~~~~~~~~~~~~~~~~~~~\\BAY/~~~~~~~~~~~~~~~~~~~~~~~~~
     """
 
   expect prompt(game).starts_with("You hold A-B-C, facing east, worth $6. 5 moves left")
