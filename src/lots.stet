@@ -14,6 +14,17 @@ pub type Lot {
   pub readonly lost: List<Train>,
   attendants: Attendants,
 }
+  // Every cart is counted exactly once, and no other cart is counted.
+  claim every letter in @letters {
+    copies(@loose, letter) + copies(@returned, letter) + copies(@lost, letter) == 1
+  }
+  claim total(@loose) + total(@returned) + total(@lost) == @letters.size
+
+spec fn copies(group: [Train], letter: Char) -> Int {
+  group.sum(train => train.carts.count(cart => cart.letter == letter))
+}
+
+spec fn total(group: [Train]) -> Int { group.sum(train => train.carts.size) }
 
 // With a train in hand, `go` pushes it, pulls it back or turns it, depending on the way it faces.
 pub type Move = go(Direction) | grab | release
@@ -31,8 +42,15 @@ pub table Refusal | message: Str {
 }
 
 pub fn Lot.new(take loose: List<Train>, attendants: Attendants) -> Lot {
-  letters = loose.flat_map(train => train.carts.map(cart => cart.letter))
-  Lot { letters, loose, returned: [], lost: [], attendants }
+  require every letter in letters_of(loose) {
+    loose.sum(train => train.carts.count(cart => cart.letter == letter)) == 1
+  }
+
+  Lot { letters: letters_of(loose), loose, returned: [], lost: [], attendants }
+}
+
+fn letters_of(group: [Train]) -> List<Char> {
+  group.flat_map(train => train.carts.map(cart => cart.letter))
 }
 
 pub fn count_carts(group: [Train]) -> Int { group.sum(train => train.size()) }
@@ -153,6 +171,9 @@ fn Lot.find_ahead(self, index: Int) -> Int? {
 }
 
 fn Lot.join(edit self, index: Int, ahead_index: Int) -> Event {
+  proved require 0 <= index < @loose.size and 0 <= ahead_index < @loose.size
+  proved require @loose[index].can_join(@loose[ahead_index])
+
   behind = @loose[index]
   ahead = @loose[ahead_index]
   @loose[index] = behind.joined(ahead)
