@@ -19,6 +19,13 @@ pub type Lot {
     copies(@loose, letter) + copies(@returned, letter) + copies(@lost, letter) == 1
   }
   claim total(@loose) + total(@returned) + total(@lost) == @letters.size
+  // No cart is outside the lot, and no two trains share a square.
+  claim every train in @loose { train.area().is_in_lot() }
+  claim every one in 0..@loose.size {
+    every other in 0..@loose.size {
+      one == other or not @loose[one].area().overlaps(@loose[other].area())
+    }
+  }
 
 spec fn copies(group: [Train], letter: Char) -> Int {
   group.sum(train => train.carts.count(cart => cart.letter == letter))
@@ -44,6 +51,13 @@ pub table Refusal | message: Str {
 pub fn Lot.new(take loose: List<Train>, attendants: Attendants) -> Lot {
   require every letter in letters_of(loose) {
     loose.sum(train => train.carts.count(cart => cart.letter == letter)) == 1
+  }
+
+  require every train in loose { train.area().is_in_lot() }
+  require every one in 0..loose.size {
+    every other in 0..loose.size {
+      one == other or not loose[one].area().overlaps(loose[other].area())
+    }
   }
 
   Lot { letters: letters_of(loose), loose, returned: [], lost: [], attendants }
@@ -159,6 +173,9 @@ fn Lot.steer(edit self, player: Player, index: Int, direction: Direction) -> Eve
 
 // Whether no train is in the area, apart from the one that's about to move.
 fn Lot.is_clear(self, area: Area, mover: Int) -> Bool {
+  claim result
+    == every index in 0..@loose.size { index == mover or not @loose[index].area().overlaps(area) }
+
   for index, train in @loose {
     if index != mover and train.area().overlaps(area) { return false }
   }

@@ -39,6 +39,15 @@ pub fn Train.nose(self) -> Spot { @rear.toward(@facing, @size() - 1) }
 
 pub fn Train.area(self) -> Area { Area.between(@rear, @nose()) }
 
+// The lot keeps trains apart by their areas, which is enough only if every cart is inside its own.
+pub proof fn area_covers_carts(train: Train, place: Int) {
+  require 0 <= place < train.carts.size
+
+  spec spot = train.rear.toward(train.facing, place)
+  claim train.area().left <= spot.column <= train.area().right
+  claim train.area().top <= spot.row <= train.area().bottom
+}
+
 // A train swings around its rear cart, and sweeps a square that's as wide as the train is long.
 pub fn Train.turning_room(self, direction: Direction) -> Area {
   Area.between(@rear, @nose().toward(direction, @size() - 1))
