@@ -17,6 +17,15 @@ pub type Game {
   pub readonly turn: Player = :you,
   pub readonly moves_left: Int = moves_per_turn,
 }
+  claim 1 <= @round <= last_round
+  claim 0 <= @moves_left <= moves_per_turn
+
+// Counts the turns until closing time, including this one.
+spec fn turns_left(game: Game) -> Int {
+  claim 1 <= result <= 2 * last_round
+
+  2 * (last_round - game.round) + if game.turn == :you { 2 } else { 1 }
+}
 
 pub type OutOfMoves {}
 
@@ -38,7 +47,11 @@ pub fn deal(seed: Int) -> Game {
   Game.new(Lot.new(loose, attendants))
 }
 
-pub fn Game.is_over(self) -> Bool { @lot.loose.is_empty() }
+pub fn Game.is_over(self) -> Bool {
+  claim result == (lots.total(@lot.returned) + lots.total(@lot.lost) == @lot.letters.size)
+
+  @lot.loose.is_empty()
+}
 
 // Returns none for a tie.
 pub fn Game.leader(self) -> Player? {
@@ -48,6 +61,9 @@ pub fn Game.leader(self) -> Player? {
 
 // Makes one move for whoever has the turn.
 pub fn Game.play(edit self, move: Move) -> Event? {
+  claim if fails { identical(self, old self) } else { 0 <= @moves_left < old @moves_left }
+  claim turns_left(self) == turns_left(old self)
+
   if @moves_left == 0 { fail OutOfMoves {} }
   event = @lot.play(@turn, move)
   @moves_left -= 1
@@ -56,6 +72,8 @@ pub fn Game.play(edit self, move: Move) -> Event? {
 
 // A round is your turn and then the computer's. Returns what the slope did, if the round ended.
 pub fn Game.end_turn(edit self) -> List<Event> {
+  claim @lot.loose.is_empty() or turns_left(self) < turns_left(old self)
+
   @turn = @turn.rival()
   @moves_left = moves_per_turn
   if @turn == :computer { return [] }

@@ -31,7 +31,7 @@ spec fn copies(group: [Train], letter: Char) -> Int {
   group.sum(train => train.carts.count(cart => cart.letter == letter))
 }
 
-spec fn total(group: [Train]) -> Int { group.sum(train => train.carts.size) }
+pub spec fn total(group: [Train]) -> Int { group.sum(train => train.carts.size) }
 
 // With a train in hand, `go` pushes it, pulls it back or turns it, depending on the way it faces.
 pub type Move = go(Direction) | grab | release
@@ -84,6 +84,25 @@ pub fn Lot.earnings(self, player: Player) -> Int {
 }
 
 pub fn Lot.play(edit self, player: Player, move: Move) -> Event? {
+  claim if fails { identical(self, old self) }
+
+  // A train whose rear cart isn't the player's is left as it was, unless it's a stray that they
+  // grab where it stands, or they join it from behind with a train of their own.
+  claim if succeeds {
+    every train in old @loose {
+      train.carts[0].owner == player
+        or @loose.has(train)
+        or (move is :grab and train.carts[0].owner is none and @loose.has(train.grabbed(player)))
+        or (result is some(:joined(behind, ahead))
+          and ahead == train
+          and behind.carts[0].owner == player)
+    }
+  }
+
+  // No move pays the rival, takes their money or puts a cart in the river.
+  claim @earnings(player.rival()) == (old self).earnings(player.rival())
+  claim @lost == old @lost
+
   match move {
     :go(direction) => {
       if @find_held(player) is some(index) { return @steer(player, index, direction) }
@@ -113,6 +132,9 @@ pub fn Lot.roll(edit self) -> List<Event> {
 // The attendants let go, and everything rolls over the bank. Trains that all roll at once never
 // meet, so each one's fate is settled by where it stands.
 pub fn Lot.roll_out(edit self) -> List<Event> {
+  claim terminates
+  claim @loose.is_empty()
+
   var events = List<Event>()
   while not @loose.is_empty() { events.push(@leave(0)) }
   events

@@ -66,6 +66,8 @@ pub fn Train.turned(self, facing: Direction) -> Train { Train { ..self, facing }
 
 pub fn Train.grabbed(self, player: Player) -> Train {
   proved require @owner() != player.rival()
+  claim result.carts.map(cart => cart.letter) == @carts.map(cart => cart.letter)
+  claim result.rear == @rear and result.facing == @facing
 
   var carts = @carts
   carts[0].owner = player
