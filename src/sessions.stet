@@ -9,22 +9,22 @@ import ./view
 const rules = """
   Return shopping carts for their deposits before they roll into the river.
 
-  You have {games.moves_per_turn} moves in a turn. Type one or several on a line: `e e grab` or `eeg`.
+  A turn has {games.moves_per_turn} moves. Type one or several on a line: `e e grab`, or just `eeg`.
     n e s w   On foot, walk a square. Nothing in the lot is in your way.
               Holding a train, push it the way it faces, pull it straight back,
               or turn it to either side. Turning takes a move of its own.
-    grab      Take hold of the rear cart on your square, unless it's the computer's.
-    release   Let go. The train is still yours, and pays you if it rolls into the bay.
+    grab      Take hold of the rear cart on your square, if it's stray or yours.
+    release   Let go. The train stays yours, and pays if it rolls into the bay.
     pass      End your turn early.
   Also: hint, look, help, quit.
 
-  - Push a train into the back of another that faces the same way, and they join.
+  - Push a train into the back of another that faces the same way to join them.
     Whoever owns the rear cart owns it all, even if the other was held.
   - A train of 1, 2, 3, 4 or 5 carts is worth $1, $3, $6, $10 or $15, and so on.
     It's returned when it goes into the bay nose first, facing south.
-  - A train swings around its rear cart. To turn, 3 carts need 3 by 3 clear squares.
+  - A train swings around its rear cart. 3 carts need 3 by 3 squares to turn.
   - After each round, every train that nobody holds rolls one square south.
-    One that faces south joins a train that it rolls into the back of.
+    If it faces south, it can roll into the back of another and join it.
   - After round {games.last_round} the store closes, and everything rolls to the bottom.
   """
 
