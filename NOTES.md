@@ -14,3 +14,16 @@ SPEC.md is a short brief, so the size of the lot, the moves and the prices are d
 5. After each round, every unattended train rolls downhill unless something is in its way. A held train stays put.
 6. A move that's refused changes nothing, and the computer plays by the same rules as I do.
 7. The game always ends, and it ends just when every cart is returned or afloat.
+
+## Other rules that a player would notice
+- The lot is 9 squares wide and 12 deep, with the bay below its middle column. Sixteen carts start in the top seven rows, facing any way.
+- You always move first, and the carts roll after the computer's turn.
+- Attendants block nothing, and may share a square with a cart or each other. One whose train is captured stays where they stood, empty-handed.
+- A join takes one move, and neither train changes its place.
+- Pulling a train backward joins nothing, and nor does a train that rolls backward or sideways. It just stops.
+- A train that rests on a held one doesn't roll, and nor does anything that rests on it.
+- A train goes over the bank all in one piece. It's lost unless it faces south in the bay's column. Nobody can push or pull one into the river.
+- A stray that rolls into the bay counts as returned, and pays nobody.
+- If any move on a line is refused, the whole line is taken back. Moves after the one that ends the game are ignored.
+- A turn ends by itself after its fifth move. An empty line shows the lot again.
+- Equal money is a tie. Quitting, or the end of the input, leaves the game unfinished and exits with 0.
