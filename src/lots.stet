@@ -181,6 +181,7 @@ fn Lot.steer(edit self, player: Player, index: Int, direction: Direction) -> Eve
   } else if direction != grid.opposite(train.facing) {
     room = train.turning_room(direction)
     if not room.is_in_lot() or not @is_clear(room, index) { fail Refusal.no_room_to_turn }
+    prove train.turned(direction).area().is_in_lot()  // It ends up inside the room that it swept.
     @loose[index] = train.turned(direction)
     return none
   }

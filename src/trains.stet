@@ -5,6 +5,8 @@ import ./grid { Area, Direction, Spot }
 pub type Player = you | computer
 
 pub fn Player.rival(self) -> Player {
+  claim result != self
+
   if self == :you { :computer } else { :you }
 }
 
@@ -84,7 +86,7 @@ pub fn Train.can_join(self, ahead: Train) -> Bool {
 pub fn Train.joined(self, ahead: Train) -> Train {
   proved require @facing == ahead.facing and @rear.toward(@facing, @size()) == ahead.rear
   claim result.carts == @carts + ahead.carts
-  claim result.owner() == @owner()
+  claim result.owner() == @carts[0].owner
 
   Train { ..self, carts: @carts + ahead.carts }
 }
