@@ -12,6 +12,29 @@ test "a seed gives the same game each time" with scenarios {
   })
 }
 
+// The two levels open differently on lot 3.
+test "the seed chooses the lot, and the level chooses how the computer plays" with scenarios {
+  (arguments, level, opening) = each(
+    ("--seed 3", "easy", "south south west grab west"),
+    ("--seed 3 --level easy", "easy", "south south west grab west"),
+    ("--seed 3 --level hard", "hard", "south west west grab north"),
+  )
+
+  with_tool(() => {
+    lines = run_command(arguments, input: "pass\n").stdout.lines().map(line => "{line}")
+    expect lines[0] == "CARTS BOUND FOR THE RIVER (lot 3, {level})"
+    expect lines.has("The computer plays: {opening}")
+  })
+}
+
+test "a random lot can be played again by the number in its title" with scenarios {
+  with_tool(() => {
+    run = run_command("", input: "pass\n")
+    seed = run.stdout.trim_prefix("CARTS BOUND FOR THE RIVER (lot ").cut(',').0
+    expect run_command("--seed {seed}", input: "pass\n") == run
+  })
+}
+
 test "quitting and the end of the input both leave the game unfinished" with scenarios {
   input = each("quit\npass\n", "")
   with_tool(() => {
