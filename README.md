@@ -21,6 +21,9 @@ The game begins by printing its rules. On lot 3, typing `n grab w` walks north t
 - After each round, every train that nobody holds rolls one square toward the river. A train that you've released is still yours, so you can aim it at the bay and go for another, if you dare leave its back open.
 - The game ends when every cart is returned or afloat, and the most money wins. After round 16 the store closes, and whatever is left rolls to the bottom.
 
+## Where the computer plays badly
+A train of six or more has no room to turn in the bay's column, so it can only be returned if it's built there, facing south. The computer doesn't know that, on either level. It sometimes builds one elsewhere, stands holding it until closing time, and earns nothing for it. Against a player who only passes, it ends with $0 that way on 3 of the first 100 lots: 59, 81 and 87. It can also get stuck with a train of five that's too near the bank to swing south, as it does on easy on lot 163.
+
 ## What's proved
 - Every cart is counted exactly once, as loose, returned or lost.
 - Trains join only nose to back and facing the same way. A join keeps the carts in order, and gives the train to the rear cart's owner.

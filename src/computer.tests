@@ -46,14 +46,39 @@ test "the hard level doesn't leave a train where you can take it" {
   expect lot.earnings(:computer) == 10
 }
 
-test "it finishes a game against an attendant who never moves, well before closing time" {
-  var game = games.deal(each(0..10))
+// Plays a lot to its end against an attendant who never moves.
+fn unopposed(seed: Int) -> Game {
+  var game = games.deal(seed)
   while not game.is_over() {
     _ = game.end_turn()
     play_turn(edit game, :easy)
   }
 
+  game
+}
+
+test "unopposed on lots 0 to 9, it finishes well before closing time" {
+  game = unopposed(each(0..10))
   expect game.round < games.last_round and game.lot.earnings(:computer) >= 10
+}
+
+// README.md gives these two limits of its play, so change that if they're lifted.
+test "unopposed on the first hundred lots, it fails only where it builds too long a train" {
+  set_time_limit(120s)
+  seed = each(0..100)
+  game = unopposed(seed)
+  if seed is 59 | 81 | 87 {
+    expect game.round == games.last_round and game.lot.earnings(:computer) == 0
+    expect game.lot.lost.any(train => train.owner() == :computer and train.size() >= 6)
+  } else {
+    expect game.lot.earnings(:computer) >= 10
+  }
+}
+
+test "on lot 163, it's stuck with a train of five that's too near the bank to swing south" {
+  game = unopposed(163)
+  expect game.round == games.last_round and game.lot.earnings(:computer) == 0
+  expect game.lot.lost.any(train => train.owner() == :computer and train.size() == 5)
 }
 
 test "the hard level outearns the easy one, from either seat" {
