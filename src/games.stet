@@ -27,9 +27,33 @@ spec fn turns_left(game: Game) -> Int {
   2 * (last_round - game.round) + if game.turn == :you { 2 } else { 1 }
 }
 
+// What the lot's own rules make of it, for the claims that say when a game applies them.
+spec fn after_move(lot: Lot, player: Player, move: Move) -> (Lot, Event?) fails lots.Refusal {
+  var after = lot
+  event = after.play(player, move)
+  (after, event)
+}
+
+spec fn after_roll(lot: Lot) -> (Lot, List<Event>) {
+  var after = lot
+  events = after.roll()
+  (after, events)
+}
+
+spec fn after_closing(lot: Lot) -> (Lot, List<Event>) {
+  var after = lot
+  events = after.roll_out()
+  (after, events)
+}
+
 pub type OutOfMoves {}
 
-pub fn Game.new(take lot: Lot) -> Game { Game { lot } }
+pub fn Game.new(take lot: Lot) -> Game {
+  claim result.lot == old lot
+  claim result.round == 1 and result.turn == :you and result.moves_left == 5
+
+  Game { lot }
+}
 
 // Scatters the carts over the upper part of the lot.
 pub fn deal(seed: Int) -> Game {
@@ -55,13 +79,20 @@ pub fn Game.is_over(self) -> Bool {
 
 // Returns none for a tie.
 pub fn Game.leader(self) -> Player? {
+  claim every player: Player {
+    (result == player) == (@lot.earnings(player) > @lot.earnings(player.rival()))
+  }
+
   lead = @lot.earnings(:you) - @lot.earnings(:computer)
   if lead > 0 { :you } else if lead < 0 { :computer } else { none }
 }
 
 // Makes one move for whoever has the turn.
 pub fn Game.play(edit self, move: Move) -> Event? {
-  claim if fails { identical(self, old self) } else { 0 <= @moves_left < old @moves_left }
+  claim succeeds == (old @moves_left > 0 and after_move(old @lot, old @turn, move) succeeds)
+  claim if succeeds { (@lot, result) == after_move(old @lot, old @turn, move) }
+  claim if fails { identical(self, old self) } else { @moves_left == old @moves_left - 1 }
+  claim @turn == old @turn and @round == old @round
   claim turns_left(self) == turns_left(old self)
 
   if @moves_left == 0 { fail OutOfMoves {} }
@@ -73,6 +104,16 @@ pub fn Game.play(edit self, move: Move) -> Event? {
 // A round is your turn and then the computer's. Returns what the slope did, if the round ended.
 pub fn Game.end_turn(edit self) -> List<Event> {
   claim @lot.loose.is_empty() or turns_left(self) < turns_left(old self)
+
+  // The numbers are written out, so that a slip in a constant can't change the claims too.
+  claim @turn != old @turn and @moves_left == 5
+  claim if old @turn == :you {
+    @round == old @round and @lot == old @lot and result.is_empty()
+  } else if old @round < 16 {
+    @round == old @round + 1 and (@lot, result) == after_roll(old @lot)
+  } else {
+    @round == 16 and (@lot, result) == after_closing(old @lot)
+  }
 
   @turn = @turn.rival()
   @moves_left = moves_per_turn
