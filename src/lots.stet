@@ -4,8 +4,15 @@ import ./grid { Area, Direction, Spot }
 import ./trains { Player, Train }
 
 // Attendants squeeze past everything, so they may share a square with a cart or with each other.
-// One who holds a train stands on its rear cart.
 pub data Attendants { you: Spot, computer: Spot }
+
+fn Attendants.spot_of(self, player: Player) -> Spot {
+  if player == :you { @you } else { @computer }
+}
+
+fn Attendants.place(edit self, player: Player, spot: Spot) {
+  if player == :you { @you = spot } else { @computer = spot }
+}
 
 pub type Lot {
   pub readonly letters: List<Char>,  // The carts that the game began with.
@@ -26,6 +33,20 @@ pub type Lot {
       one == other or not @loose[one].area().overlaps(@loose[other].area())
     }
   }
+  // Attendants stay in the lot, and one who holds a train stands on its rear cart.
+  claim @attendants.you.is_in_lot() and @attendants.computer.is_in_lot()
+  claim every train in @loose {
+    (not train.is_held_by(:you) or train.rear == @attendants.you)
+      and (not train.is_held_by(:computer) or train.rear == @attendants.computer)
+  }
+
+// Nobody holds two trains, since their rear carts would be on the same square.
+pub proof fn holds_one_at_most(lot: Lot, player: Player, one: Int, other: Int) {
+  require 0 <= one < lot.loose.size and 0 <= other < lot.loose.size
+  require lot.loose[one].is_held_by(player) and lot.loose[other].is_held_by(player)
+
+  claim one == other
+}
 
 spec fn copies(group: [Train], letter: Char) -> Int {
   group.sum(train => train.carts.count(cart => cart.letter == letter))
@@ -60,6 +81,12 @@ pub fn Lot.new(take loose: List<Train>, attendants: Attendants) -> Lot {
     }
   }
 
+  require attendants.you.is_in_lot() and attendants.computer.is_in_lot()
+  require every train in loose {
+    (not train.is_held_by(:you) or train.rear == attendants.you)
+      and (not train.is_held_by(:computer) or train.rear == attendants.computer)
+  }
+
   Lot { letters: letters_of(loose), loose, returned: [], lost: [], attendants }
 }
 
@@ -70,7 +97,12 @@ fn letters_of(group: [Train]) -> List<Char> {
 pub fn count_carts(group: [Train]) -> Int { group.sum(train => train.size()) }
 
 pub fn Lot.spot_of(self, player: Player) -> Spot {
-  if player == :you { @attendants.you } else { @attendants.computer }
+  claim result == match player {
+    :you => @attendants.you
+    :computer => @attendants.computer
+  }
+
+  @attendants.spot_of(player)
 }
 
 // Returns a position in `loose`.
@@ -103,6 +135,9 @@ pub fn Lot.play(edit self, player: Player, move: Move) -> Event? {
   claim @earnings(player.rival()) == (old self).earnings(player.rival())
   claim @lost == old @lost
 
+  // Nor does it move the rival.
+  claim @spot_of(player.rival()) == (old self).spot_of(player.rival())
+
   match move {
     :go(direction) => {
       if @find_held(player) is some(index) { return @steer(player, index, direction) }
@@ -118,9 +153,16 @@ pub fn Lot.play(edit self, player: Player, move: Move) -> Event? {
 // Every unattended train slides one square downhill, whichever way it faces. The lowest goes
 // first, so a train is never held up by one that's about to roll out of its way.
 pub fn Lot.roll(edit self) -> List<Event> {
+  // Nobody is moved, or handed a train.
+  claim @attendants == old @attendants
+  claim every train in @loose { not train.is_held or (old @loose).has(train) }
+
   var unattended = @loose.filter(train => not train.is_held), events = List<Event>()
   unattended.sort_by(train => (-train.area().bottom, train.rear.column))
+  prove every rolling in unattended { (old @loose).has(rolling) and not rolling.is_held }
   for rolling in unattended {
+    invariant every train in @loose { not train.is_held or (old @loose).has(train) }
+
     index = @loose.find_where(train => train.rear == rolling.rear)
       else panic("a train stays where it is until it's its turn to roll")
     if @roll_train(index) is some(event) { events.push(event) }
@@ -141,6 +183,10 @@ pub fn Lot.roll_out(edit self) -> List<Event> {
 }
 
 fn Lot.roll_train(edit self, index: Int) -> Event? {
+  proved require 0 <= index < @loose.size and not @loose[index].is_held
+  claim @attendants == old @attendants
+  claim every train in @loose { not train.is_held or (old @loose).has(train) }
+
   train = @loose[index]
   if train.is_at_bank() { return @leave(index) }
   if train.facing == :south and @find_ahead(index) is some(ahead) { return @join(index, ahead) }
@@ -150,14 +196,12 @@ fn Lot.roll_train(edit self, index: Int) -> Event? {
   none
 }
 
-fn Lot.stand(edit self, player: Player, spot: Spot) {
-  if player == :you { @attendants.you = spot } else { @attendants.computer = spot }
-}
-
 fn Lot.walk(edit self, player: Player, direction: Direction) {
+  proved require @find_held(player) is none
+
   spot = @spot_of(player).toward(direction)
   if not spot.is_in_lot() { fail Refusal.edge_of_lot }
-  @stand(player, spot)
+  @attendants.place(player, spot)
 }
 
 fn Lot.grab(edit self, player: Player) {
@@ -174,6 +218,8 @@ fn Lot.release(edit self, player: Player) {
 }
 
 fn Lot.steer(edit self, player: Player, index: Int, direction: Direction) -> Event? {
+  proved require 0 <= index < @loose.size and @loose[index].is_held_by(player)
+
   train = @loose[index]
   if direction == train.facing {
     if train.is_at_bank() and train.is_aimed_at_bay() { return @leave(index) }
@@ -189,7 +235,7 @@ fn Lot.steer(edit self, player: Player, index: Int, direction: Direction) -> Eve
   moved = train.shifted(direction)
   if not moved.area().is_in_lot() { fail Refusal.edge_of_lot }
   if not @is_clear(moved.area(), index) { fail Refusal.blocked }
-  @stand(player, moved.rear)
+  @attendants.place(player, moved.rear)
   @loose[index] = moved
   none
 }
