@@ -25,17 +25,59 @@ pub table opposite(direction: Direction) -> Direction {
 // A square, which may be outside the lot.
 pub data Spot { column: Int, row: Int }
 
+// Whether this square is so many away from the start, in that direction.
+pub spec fn Spot.is_from(self, start: Spot, direction: Direction, squares: Int) -> Bool {
+  match direction {
+    :north => @column == start.column and @row == start.row - squares
+    :east => @column == start.column + squares and @row == start.row
+    :south => @column == start.column and @row == start.row + squares
+    :west => @column == start.column - squares and @row == start.row
+  }
+}
+
 pub fn Spot.toward(self, direction: Direction, squares: Int = 1) -> Spot {
+  claim result.is_from(self, direction, squares)
+
   Spot {
     column: @column + direction.east_step * squares,
     row: @row + direction.south_step * squares,
   }
 }
 
-pub fn Spot.is_in_lot(self) -> Bool { 0 <= @column < width and 0 <= @row < height }
+pub fn Spot.is_in_lot(self) -> Bool {
+  claim result == (0 <= @column <= 8 and 0 <= @row <= 11)
+
+  0 <= @column < width and 0 <= @row < height
+}
 
 // A rectangle of squares, including its edges.
 pub data Area { left: Int, top: Int, right: Int, bottom: Int }
+
+// A rectangle as claims describe one. It shares no code or constant with Area, so that one slip
+// can't change both, and its numbers can't overflow.
+pub spec data Patch { left: Int, top: Int, right: Int, bottom: Int }
+
+pub spec fn Patch.is_paved(self) -> Bool {
+  0 <= @left and @right <= 8 and 0 <= @top and @bottom <= 11
+}
+
+pub spec fn Patch.meets(self, other: Patch) -> Bool {
+  not (@right < other.left or other.right < @left or @bottom < other.top or other.bottom < @top)
+}
+
+// Moves one edge outward.
+pub spec fn Patch.stretched(self, direction: Direction, squares: Int) -> Patch {
+  match direction {
+    :north => Patch { ..self, top: @top - squares }
+    :east => Patch { ..self, right: @right + squares }
+    :south => Patch { ..self, bottom: @bottom + squares }
+    :west => Patch { ..self, left: @left - squares }
+  }
+}
+
+pub spec fn Area.patch(self) -> Patch {
+  Patch { left: @left, top: @top, right: @right, bottom: @bottom }
+}
 
 pub fn Area.between(corner: Spot, other: Spot) -> Area {
   Area {
@@ -55,6 +97,8 @@ pub fn Area.overlaps(self, other: Area) -> Bool {
     if @has(spot) and other.has(spot) { result }
   }
 
+  claim result == @patch().meets(other.patch())
+
   @left <= other.right and other.left <= @right and @top <= other.bottom and other.top <= @bottom
 }
 
@@ -62,6 +106,8 @@ pub fn Area.is_in_lot(self) -> Bool {
   claim every spot: Spot {
     if result and @has(spot) { spot.is_in_lot() }
   }
+
+  claim result == @patch().is_paved()
 
   0 <= @left and @right < width and 0 <= @top and @bottom < height
 }

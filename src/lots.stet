@@ -1,6 +1,6 @@
 // Everything that's in the parking lot, and the rules for moving it.
 
-import ./grid { Area, Direction, Spot }
+import ./grid { Area, Direction, Patch, Spot }
 import ./trains { Player, Train }
 
 // Attendants squeeze past everything, so they may share a square with a cart or with each other.
@@ -27,10 +27,10 @@ pub type Lot {
   }
   claim total(@loose) + total(@returned) + total(@lost) == @letters.size
   // No cart is outside the lot, and no two trains share a square.
-  claim every train in @loose { train.area().is_in_lot() }
+  claim every train in @loose { train.patch().is_paved() }
   claim every one in 0..@loose.size {
     every other in 0..@loose.size {
-      one == other or not @loose[one].area().overlaps(@loose[other].area())
+      one == other or not @loose[one].patch().meets(@loose[other].patch())
     }
   }
   // Attendants stay in the lot, and one who holds a train stands on its rear cart.
@@ -54,6 +54,10 @@ spec fn copies(group: [Train], letter: Char) -> Int {
 
 pub spec fn total(group: [Train]) -> Int { group.sum(train => train.carts.size) }
 
+pub spec fn is_vacant(group: [Train], patch: Patch, mover: Int) -> Bool {
+  every index in 0..group.size { index == mover or not group[index].patch().meets(patch) }
+}
+
 // With a train in hand, `go` pushes it, pulls it back or turns it, depending on the way it faces.
 pub type Move = go(Direction) | grab | release
 
@@ -74,13 +78,7 @@ pub fn Lot.new(take loose: List<Train>, attendants: Attendants) -> Lot {
     loose.sum(train => train.carts.count(cart => cart.letter == letter)) == 1
   }
 
-  require every train in loose { train.area().is_in_lot() }
-  require every one in 0..loose.size {
-    every other in 0..loose.size {
-      one == other or not loose[one].area().overlaps(loose[other].area())
-    }
-  }
-
+  require are_parked_apart(loose)
   require attendants.you.is_in_lot() and attendants.computer.is_in_lot()
   require every train in loose {
     (not train.is_held_by(:you) or train.rear == attendants.you)
@@ -90,11 +88,29 @@ pub fn Lot.new(take loose: List<Train>, attendants: Attendants) -> Lot {
   Lot { letters: letters_of(loose), loose, returned: [], lost: [], attendants }
 }
 
+fn are_parked_apart(group: [Train]) -> Bool {
+  claim result == every one in 0..group.size {
+    group[one].patch().is_paved() and is_vacant(group, group[one].patch(), one)
+  }
+
+  for index, train in group {
+    if not train.area().is_in_lot() or not is_clear(group, train.area(), index) { return false }
+  }
+
+  true
+}
+
 fn letters_of(group: [Train]) -> List<Char> {
+  claim result.size == total(group)
+
   group.flat_map(train => train.carts.map(cart => cart.letter))
 }
 
-pub fn count_carts(group: [Train]) -> Int { group.sum(train => train.size()) }
+pub fn count_carts(group: [Train]) -> Int {
+  claim result == total(group)
+
+  group.sum(train => train.size())
+}
 
 pub fn Lot.spot_of(self, player: Player) -> Spot {
   claim result == match player {
@@ -192,7 +208,7 @@ fn Lot.roll_train(edit self, index: Int) -> Event? {
   if train.facing == :south and @find_ahead(index) is some(ahead) { return @join(index, ahead) }
 
   moved = train.shifted(:south)
-  if @is_clear(moved.area(), index) { @loose[index] = moved }
+  if is_clear(@loose, moved.area(), index) { @loose[index] = moved }
   none
 }
 
@@ -226,26 +242,25 @@ fn Lot.steer(edit self, player: Player, index: Int, direction: Direction) -> Eve
     if @find_ahead(index) is some(ahead) { return @join(index, ahead) }
   } else if direction != grid.opposite(train.facing) {
     room = train.turning_room(direction)
-    if not room.is_in_lot() or not @is_clear(room, index) { fail Refusal.no_room_to_turn }
-    prove train.turned(direction).area().is_in_lot()  // It ends up inside the room that it swept.
+    if not room.is_in_lot() or not is_clear(@loose, room, index) { fail Refusal.no_room_to_turn }
+    prove train.turned(direction).patch().is_paved()  // It ends up inside the room that it swept.
     @loose[index] = train.turned(direction)
     return none
   }
 
   moved = train.shifted(direction)
   if not moved.area().is_in_lot() { fail Refusal.edge_of_lot }
-  if not @is_clear(moved.area(), index) { fail Refusal.blocked }
+  if not is_clear(@loose, moved.area(), index) { fail Refusal.blocked }
   @attendants.place(player, moved.rear)
   @loose[index] = moved
   none
 }
 
 // Whether no train is in the area, apart from the one that's about to move.
-fn Lot.is_clear(self, area: Area, mover: Int) -> Bool {
-  claim result
-    == every index in 0..@loose.size { index == mover or not @loose[index].area().overlaps(area) }
+fn is_clear(group: [Train], area: Area, mover: Int) -> Bool {
+  claim result == is_vacant(group, area.patch(), mover)
 
-  for index, train in @loose {
+  for index, train in group {
     if index != mover and train.area().overlaps(area) { return false }
   }
 
@@ -258,7 +273,7 @@ fn Lot.find_ahead(self, index: Int) -> Int? {
 
 fn Lot.join(edit self, index: Int, ahead_index: Int) -> Event {
   proved require 0 <= index < @loose.size and 0 <= ahead_index < @loose.size
-  proved require @loose[index].can_join(@loose[ahead_index])
+  proved require @loose[index].is_right_behind(@loose[ahead_index])
 
   behind = @loose[index]
   ahead = @loose[ahead_index]

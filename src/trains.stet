@@ -1,6 +1,6 @@
 // Carts, and the trains that they nest into. A lone cart is a train of one.
 
-import ./grid { Area, Direction, Spot }
+import ./grid { Area, Direction, Patch, Spot }
 
 pub type Player = you | computer
 
@@ -32,14 +32,32 @@ pub fn Train.size(self) -> Int { @carts.size }
 // Control isn't stored, so it can't disagree with the rear cart.
 pub fn Train.owner(self) -> Player? { @carts[0].owner }
 
-pub fn Train.is_held_by(self, player: Player) -> Bool { @is_held and @owner() == player }
+pub fn Train.is_held_by(self, player: Player) -> Bool {
+  claim result == (@is_held and @carts[0].owner == player)
+
+  @is_held and @owner() == player
+}
 
 // The deposit in dollars. The first cart is worth $1, the second $2, and so on.
-pub fn Train.worth(self) -> Int { @size() * (@size() + 1) / 2 }
+pub fn Train.worth(self) -> Int {
+  claim 2 * result == @carts.size * (@carts.size + 1)
+
+  @size() * (@size() + 1) / 2
+}
 
 pub fn Train.nose(self) -> Spot { @rear.toward(@facing, @size() - 1) }
 
-pub fn Train.area(self) -> Area { Area.between(@rear, @nose()) }
+// The squares that its carts stand on.
+pub spec fn Train.patch(self) -> Patch {
+  rear = Patch { left: @rear.column, top: @rear.row, right: @rear.column, bottom: @rear.row }
+  rear.stretched(@facing, @carts.size - 1)
+}
+
+pub fn Train.area(self) -> Area {
+  claim result.patch() == @patch()
+
+  Area.between(@rear, @nose())
+}
 
 // The lot keeps trains apart by their areas, which is enough only if every cart is inside its own.
 pub proof fn area_covers_carts(train: Train, place: Int) {
@@ -52,41 +70,75 @@ pub proof fn area_covers_carts(train: Train, place: Int) {
 
 // A train swings around its rear cart, and sweeps a square that's as wide as the train is long.
 pub fn Train.turning_room(self, direction: Direction) -> Area {
+  claim if direction != @facing and direction != grid.opposite(@facing) {
+    result.patch() == @patch().stretched(direction, @carts.size - 1)
+  }
+
   Area.between(@rear, @nose().toward(direction, @size() - 1))
 }
 
 // Whether rolling straight down would take the train nose first into the bay.
-pub fn Train.is_aimed_at_bay(self) -> Bool { @facing == :south and @rear.column == grid.bay_column }
+pub fn Train.is_aimed_at_bay(self) -> Bool {
+  claim result == (@facing == :south and @rear.column == 4)
 
-pub fn Train.is_at_bank(self) -> Bool { @area().bottom == grid.height - 1 }
+  @facing == :south and @rear.column == grid.bay_column
+}
+
+pub fn Train.is_at_bank(self) -> Bool {
+  claim result == (@patch().bottom == 11)
+
+  @area().bottom == grid.height - 1
+}
 
 pub fn Train.shifted(self, direction: Direction) -> Train {
+  claim result.carts == @carts and result.is_held == @is_held
+  claim result.rear.is_from(@rear, direction, 1) and result.facing == @facing
+
   Train { ..self, rear: @rear.toward(direction) }
 }
 
-pub fn Train.turned(self, facing: Direction) -> Train { Train { ..self, facing } }
+pub fn Train.turned(self, facing: Direction) -> Train {
+  claim result.carts == @carts and result.is_held == @is_held
+  claim result.rear == @rear and result.facing == facing
+
+  Train { ..self, facing }
+}
 
 pub fn Train.grabbed(self, player: Player) -> Train {
   proved require @owner() != player.rival()
   claim result.carts.map(cart => cart.letter) == @carts.map(cart => cart.letter)
   claim result.rear == @rear and result.facing == @facing
+  claim result.is_held and result.carts[0].owner == player
 
   var carts = @carts
   carts[0].owner = player
   Train { ..self, carts, is_held: true }
 }
 
-pub fn Train.released(self) -> Train { Train { ..self, is_held: false } }
+pub fn Train.released(self) -> Train {
+  claim result.carts == @carts and not result.is_held
+  claim result.rear == @rear and result.facing == @facing
+
+  Train { ..self, is_held: false }
+}
+
+// Whether the two face the same way, with this one's nose against the other's rear cart.
+pub spec fn Train.is_right_behind(self, ahead: Train) -> Bool {
+  @facing == ahead.facing and ahead.rear.is_from(@rear, @facing, @carts.size)
+}
 
 pub fn Train.can_join(self, ahead: Train) -> Bool {
+  claim result == @is_right_behind(ahead)
+
   @facing == ahead.facing and @nose().toward(@facing) == ahead.rear
 }
 
 // Nobody moves when two trains join, but whoever held the one ahead loses their grip.
 pub fn Train.joined(self, ahead: Train) -> Train {
-  proved require @facing == ahead.facing and @rear.toward(@facing, @size()) == ahead.rear
+  proved require @is_right_behind(ahead)
   claim result.carts == @carts + ahead.carts
   claim result.owner() == @carts[0].owner
+  claim result.rear == @rear and result.facing == @facing and result.is_held == @is_held
 
   Train { ..self, carts: @carts + ahead.carts }
 }
