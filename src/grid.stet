@@ -65,6 +65,15 @@ pub spec fn Patch.meets(self, other: Patch) -> Bool {
   not (@right < other.left or other.right < @left or @bottom < other.top or other.bottom < @top)
 }
 
+pub spec fn Patch.shifted(self, direction: Direction) -> Patch {
+  match direction {
+    :north => Patch { ..self, top: @top - 1, bottom: @bottom - 1 }
+    :east => Patch { ..self, left: @left + 1, right: @right + 1 }
+    :south => Patch { ..self, top: @top + 1, bottom: @bottom + 1 }
+    :west => Patch { ..self, left: @left - 1, right: @right - 1 }
+  }
+}
+
 // Moves one edge outward.
 pub spec fn Patch.stretched(self, direction: Direction, squares: Int) -> Patch {
   match direction {
@@ -73,6 +82,10 @@ pub spec fn Patch.stretched(self, direction: Direction, squares: Int) -> Patch {
     :south => Patch { ..self, bottom: @bottom + squares }
     :west => Patch { ..self, left: @left - squares }
   }
+}
+
+pub spec fn Spot.patch(self) -> Patch {
+  Patch { left: @column, top: @row, right: @column, bottom: @row }
 }
 
 pub spec fn Area.patch(self) -> Patch {

@@ -1,6 +1,7 @@
 // Everything that's in the parking lot, and the rules for moving it.
 
 import ./grid { Area, Direction, Patch, Spot }
+import ./rules
 import ./trains { Player, Train }
 
 // Attendants squeeze past everything, so they may share a square with a cart or with each other.
@@ -123,6 +124,11 @@ pub fn Lot.spot_of(self, player: Player) -> Spot {
 
 // Returns a position in `loose`.
 pub fn Lot.find_held(self, player: Player) -> Int? {
+  claim match result {
+    some(index) => 0 <= index < @loose.size and @loose[index].is_held_by(player)
+    none => every train in @loose { not train.is_held_by(player) }
+  }
+
   @loose.find_where(train => train.is_held_by(player))
 }
 
@@ -132,6 +138,8 @@ pub fn Lot.earnings(self, player: Player) -> Int {
 }
 
 pub fn Lot.play(edit self, player: Player, move: Move) -> Event? {
+  claim succeeds == rules.allows(old self, player, move)
+  claim if succeeds { rules.is_outcome(old self, player, move, self, result) }
   claim if fails { identical(self, old self) }
 
   // A train whose rear cart isn't the player's is left as it was, unless it's a stray that they
@@ -235,6 +243,10 @@ fn Lot.release(edit self, player: Player) {
 
 fn Lot.steer(edit self, player: Player, index: Int, direction: Direction) -> Event? {
   proved require 0 <= index < @loose.size and @loose[index].is_held_by(player)
+  claim succeeds == rules.allows_steering(old self, index, direction)
+  claim if succeeds {
+    rules.is_steered(old self, player, index, direction, self, result)
+  }
 
   train = @loose[index]
   if direction == train.facing {
@@ -274,6 +286,7 @@ fn Lot.find_ahead(self, index: Int) -> Int? {
 fn Lot.join(edit self, index: Int, ahead_index: Int) -> Event {
   proved require 0 <= index < @loose.size and 0 <= ahead_index < @loose.size
   proved require @loose[index].is_right_behind(@loose[ahead_index])
+  claim rules.is_join(old @loose, (old @loose)[index], (old @loose)[ahead_index], @loose)
 
   behind = @loose[index]
   ahead = @loose[ahead_index]

@@ -48,10 +48,7 @@ pub fn Train.worth(self) -> Int {
 pub fn Train.nose(self) -> Spot { @rear.toward(@facing, @size() - 1) }
 
 // The squares that its carts stand on.
-pub spec fn Train.patch(self) -> Patch {
-  rear = Patch { left: @rear.column, top: @rear.row, right: @rear.column, bottom: @rear.row }
-  rear.stretched(@facing, @carts.size - 1)
-}
+pub spec fn Train.patch(self) -> Patch { @rear.patch().stretched(@facing, @carts.size - 1) }
 
 pub fn Train.area(self) -> Area {
   claim result.patch() == @patch()

@@ -1,0 +1,149 @@
+// The rules of a move and of the slope, as the claims in lots.stet state them. None of this is
+// built into the game, and it mustn't be merged with the code that it judges.
+
+import ./grid { Direction, Patch, Spot }
+import ./lots { Event, Lot, Move }
+import ./trains { Player, Train }
+
+// Whether `to` has the same carts as `from`, in the same order and the same hands.
+spec fn has_same_carts(from: Train, to: Train) -> Bool {
+  to.carts == from.carts and to.is_held == from.is_held
+}
+
+pub spec fn is_shifted(from: Train, direction: Direction, to: Train) -> Bool {
+  has_same_carts(from, to) and to.facing == from.facing and to.rear.is_from(from.rear, direction, 1)
+}
+
+pub spec fn is_joined(behind: Train, ahead: Train, whole: Train) -> Bool {
+  behind.is_right_behind(ahead)
+    and whole.carts == behind.carts + ahead.carts
+    and whole.rear == behind.rear
+    and whole.facing == behind.facing
+    and whole.is_held == behind.is_held
+}
+
+pub spec fn faces_bay(train: Train) -> Bool { train.facing == :south and train.rear.column == 4 }
+
+pub spec fn is_on_bank(train: Train) -> Bool { train.patch().bottom == 11 }
+
+spec fn is_sideways(facing: Direction, direction: Direction) -> Bool {
+  (facing is :north | :south) != (direction is :north | :south)
+}
+
+spec fn has_room(lot: Lot, patch: Patch, mover: Int) -> Bool {
+  patch.is_paved() and lots.is_vacant(lot.loose, patch, mover)
+}
+
+pub spec fn allows(lot: Lot, player: Player, move: Move) -> Bool {
+  spot = lot.spot_of(player)
+  match (move, lot.find_held(player)) {
+    (:go(direction), none) => spot.patch().shifted(direction).is_paved()
+    (:go(direction), some(index)) => allows_steering(lot, index, direction)
+    (:grab, none) => any train in lot.loose {
+      train.rear == spot and (train.carts[0].owner is none or train.carts[0].owner == player)
+    }
+    (:release, some(_)) => true
+    (:grab, some(_)) | (:release, none) => false
+  }
+}
+
+pub spec fn allows_steering(lot: Lot, index: Int, direction: Direction) -> Bool {
+  train = lot.loose.get(index) else return false
+  if is_sideways(train.facing, direction) {
+    return has_room(lot, train.patch().stretched(direction, train.carts.size - 1), index)
+  }
+
+  has_room(lot, train.patch().shifted(direction), index)
+    or (direction == train.facing and faces_bay(train) and is_on_bank(train))
+    or (direction == train.facing and any ahead in lot.loose { train.is_right_behind(ahead) })
+}
+
+// All that a move does to the loose trains, and to the attendant who makes it.
+pub spec fn is_outcome(was: Lot, player: Player, move: Move, now: Lot, event: Event?) -> Bool {
+  spot = was.spot_of(player)
+  match (move, was.find_held(player)) {
+    (:go(direction), none) =>
+      event is none and now.loose == was.loose and now.spot_of(player).is_from(spot, direction, 1)
+    (:go(direction), some(index)) => is_steered(was, player, index, direction, now, event)
+    (:grab, none) => {
+      index = was.loose.find_where(train => train.rear == spot) else return false
+      train = changed(was, index, now) else return false
+      event is none and now.spot_of(player) == spot and is_grabbed(was.loose[index], player, train)
+    }
+    (:release, some(index)) => {
+      train = changed(was, index, now) else return false
+      event is none and now.spot_of(player) == spot and is_let_go(was.loose[index], train)
+    }
+    (:grab, some(_)) | (:release, none) => false
+  }
+}
+
+pub spec fn is_steered(
+  was: Lot,
+  player: Player,
+  index: Int,
+  direction: Direction,
+  now: Lot,
+  event: Event?,
+) -> Bool {
+  train = was.loose.get(index) else return false
+  stays = now.spot_of(player) == was.spot_of(player)
+  match event {
+    none => {
+      moved = changed(was, index, now) else return false
+      if is_sideways(train.facing, direction) {
+        stays
+          and has_same_carts(train, moved)
+          and moved.rear == train.rear
+          and moved.facing == direction
+      } else {
+        is_shifted(train, direction, moved) and now.spot_of(player) == moved.rear
+      }
+    }
+    some(:joined(behind, ahead)) => stays
+      and direction == train.facing
+      and behind == train
+      and is_join(was.loose, behind, ahead, now.loose)
+    some(:returned(gone)) => stays
+      and direction == :south
+      and faces_bay(train)
+      and is_on_bank(train)
+      and is_let_go(train, gone)
+      and now.loose == was.loose.without(index)
+    some(:lost(_)) => false
+  }
+}
+
+// Whether the two trains have become one, and the rest are as they were.
+pub spec fn is_join(was: [Train], behind: Train, ahead: Train, now: [Train]) -> Bool {
+  was.has(behind)
+    and was.has(ahead)
+    and (any whole in now { is_joined(behind, ahead, whole) })
+    and (every train in was { train == behind or train == ahead or now.has(train) })
+    and (every train in now {
+      is_joined(behind, ahead, train) or (was.has(train) and train != behind and train != ahead)
+    })
+}
+
+// What has become of one train, or none if any other has changed.
+spec fn changed(was: Lot, index: Int, now: Lot) -> Train? {
+  train = try now.loose.get(index)
+  if index < was.loose.size and now.loose == was.loose.with_item_at(index, train) {
+    train
+  } else {
+    none
+  }
+}
+
+spec fn is_grabbed(from: Train, player: Player, to: Train) -> Bool {
+  to.is_held
+    and to.rear == from.rear
+    and to.facing == from.facing
+    and to.carts[0].owner == player
+    and to.carts[0].letter == from.carts[0].letter
+    and to.carts[1..] == from.carts[1..]
+}
+
+pub spec fn is_let_go(from: Train, to: Train) -> Bool {
+  not to.is_held and to.carts == from.carts and to.rear == from.rear and to.facing == from.facing
+}
