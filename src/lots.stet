@@ -134,6 +134,8 @@ pub fn Lot.find_held(self, player: Player) -> Int? {
 
 // In dollars.
 pub fn Lot.earnings(self, player: Player) -> Int {
+  claim result == rules.money(self, player)
+
   @returned.sum(train => if train.owner() == player { train.worth() } else { 0 })
 }
 
@@ -156,8 +158,17 @@ pub fn Lot.play(edit self, player: Player, move: Move) -> Event? {
   }
 
   // No move pays the rival, takes their money or puts a cart in the river.
-  claim @earnings(player.rival()) == (old self).earnings(player.rival())
+  claim rules.money(self, player.rival()) == rules.money(old self, player.rival())
   claim @lost == old @lost
+
+  // The mover is paid for a train that they return, and for nothing else.
+  claim if succeeds and result is some(:returned(train)) {
+    train.carts[0].owner == player
+      and @returned == old @returned + [train]
+      and rules.money(self, player) == rules.money(old self, player) + rules.pay(train, player)
+  } else {
+    @returned == old @returned
+  }
 
   // Nor does it move the rival.
   claim @spot_of(player.rival()) == (old self).spot_of(player.rival())
@@ -200,9 +211,28 @@ pub fn Lot.roll(edit self) -> List<Event> {
 pub fn Lot.roll_out(edit self) -> List<Event> {
   claim terminates
   claim @loose.is_empty()
+  claim result.size == (old @loose).size
+  claim every index, event in result { rules.is_exit((old @loose)[index], event) }
+  claim rules.is_announced(old self, self, result)
+  claim every player: Player {
+    rules.money(self, player)
+      == rules.money(old self, player) + (old @loose).sum(train => rules.pay_at_bank(train, player))
+  }
 
   var events = List<Event>()
-  while not @loose.is_empty() { events.push(@leave(0)) }
+  while not @loose.is_empty() {
+    invariant events.size <= (old @loose).size and @loose == (old @loose)[events.size..]
+    invariant every index, event in events { rules.is_exit((old @loose)[index], event) }
+    invariant rules.is_announced(old self, self, events)
+    invariant every player: Player {
+      rules.money(self, player)
+        == rules.money(old self, player)
+          + (old @loose)[..events.size].sum(train => rules.pay_at_bank(train, player))
+    }
+
+    events.push(@leave(0))
+  }
+
   events
 }
 
@@ -297,6 +327,14 @@ fn Lot.join(edit self, index: Int, ahead_index: Int) -> Event {
 
 // Takes a train over the bank, all in one piece.
 fn Lot.leave(edit self, index: Int) -> Event {
+  proved require 0 <= index < @loose.size
+  claim @loose == (old @loose).without(index) and rules.is_exit((old @loose)[index], result)
+  claim rules.is_announced(old self, self, [result])
+  claim every player: Player {
+    rules.money(self, player)
+      == rules.money(old self, player) + rules.pay_at_bank((old @loose)[index], player)
+  }
+
   train = @loose.remove(index).released()
   if train.is_aimed_at_bay() {
     @returned.push(train)

@@ -147,3 +147,39 @@ spec fn is_grabbed(from: Train, player: Player, to: Train) -> Bool {
 pub spec fn is_let_go(from: Train, to: Train) -> Bool {
   not to.is_held and to.carts == from.carts and to.rear == from.rear and to.facing == from.facing
 }
+
+// What a returned train pays the player: $1 for its first cart, $2 for its second and so on, if
+// its rear cart is theirs.
+pub spec fn pay(train: Train, player: Player) -> Int {
+  if train.carts[0].owner == player { train.carts.size * (train.carts.size + 1) / 2 } else { 0 }
+}
+
+pub spec fn money(lot: Lot, player: Player) -> Int { lot.returned.sum(train => pay(train, player)) }
+
+// What a train pays the player if it goes over the bank from where it stands.
+pub spec fn pay_at_bank(train: Train, player: Player) -> Int {
+  if faces_bay(train) { pay(train, player) } else { 0 }
+}
+
+// Whether the trains that have left the lot are just those that the events announce.
+pub spec fn is_announced(was: Lot, now: Lot, events: [Event]) -> Bool {
+  now.returned == was.returned + events.flat_map(event => returned_by(event))
+    and now.lost == was.lost + events.flat_map(event => lost_by(event))
+}
+
+spec fn returned_by(event: Event) -> [Train] {
+  if event is :returned(train) { [train] } else { [] }
+}
+
+spec fn lost_by(event: Event) -> [Train] {
+  if event is :lost(train) { [train] } else { [] }
+}
+
+// Whether the event is this train going over the bank, into the bay if it faces that.
+pub spec fn is_exit(train: Train, event: Event) -> Bool {
+  match event {
+    :returned(gone) => faces_bay(train) and is_let_go(train, gone)
+    :lost(gone) => not faces_bay(train) and is_let_go(train, gone)
+    :joined(_, _) => false
+  }
+}
