@@ -192,15 +192,87 @@ pub fn Lot.roll(edit self) -> List<Event> {
   claim @attendants == old @attendants
   claim every train in @loose { not train.is_held or (old @loose).has(train) }
 
+  claim every train in old @loose {
+    if train.is_held {
+      rules.has_stayed(train, @loose, result)
+    } else {
+      rules.has_rolled(train, @loose, result)
+    }
+  }
+
+  // Nothing else happens.
+  claim every train in @loose { rules.is_accounted_for(train, old @loose, result) }
+  claim every event in result {
+    any train in old @loose { not train.is_held and rules.is_caused_by(train, event) }
+  }
+
+  claim rules.is_announced(old self, self, result)
+  claim every player: Player {
+    rules.money(self, player)
+      == rules.money(old self, player)
+        + (old @loose).sum(train => rules.pay_from_roll(train, player))
+  }
+
   var unattended = @loose.filter(train => not train.is_held), events = List<Event>()
   unattended.sort_by(train => (-train.area().bottom, train.rear.column))
   prove every rolling in unattended { (old @loose).has(rolling) and not rolling.is_held }
-  for rolling in unattended {
+  prove every train in old @loose { train.is_held or unattended.has(train) }
+  prove every one in 0..unattended.size {
+    every other in 0..unattended.size {
+      one == other or not unattended[one].patch().meets(unattended[other].patch())
+    }
+  }
+
+  prove every one in 0..unattended.size {
+    every other in one..unattended.size {
+      unattended[one].patch().bottom >= unattended[other].patch().bottom
+    }
+  }
+
+  prove every player: Player {
+    unattended.sum(train => rules.pay_from_roll(train, player))
+      == (old @loose).sum(train => rules.pay_from_roll(train, player))
+  }
+
+  for done, rolling in unattended {
     invariant every train in @loose { not train.is_held or (old @loose).has(train) }
+    invariant every later in done..unattended.size { @loose.has(unattended[later]) }
+    invariant every earlier in 0..done { rules.has_rolled(unattended[earlier], @loose, events) }
+    invariant every train in old @loose {
+      not train.is_held or rules.has_stayed(train, @loose, events)
+    }
+
+    invariant every train in @loose { rules.is_accounted_for(train, old @loose, events) }
+    invariant every event in events {
+      any train in old @loose { not train.is_held and rules.is_caused_by(train, event) }
+    }
+
+    invariant rules.is_announced(old self, self, events)
+    invariant every player: Player {
+      rules.money(self, player)
+        == rules.money(old self, player)
+          + unattended[..done].sum(train => rules.pay_from_roll(train, player))
+    }
 
     index = @loose.find_where(train => train.rear == rolling.rear)
       else panic("a train stays where it is until it's its turn to roll")
-    if @roll_train(index) is some(event) { events.push(event) }
+    prove @loose[index] == rolling
+    spec was = @loose
+    event = @roll_train(index)
+    proof rules.step_settles_mover(rolling, was, @loose, events, event)
+    prove every earlier in 0..done {
+      rules.has_rolled(unattended[earlier], @loose, events + rules.events_of(event))
+    } by {
+      rules.step_leaves_rolled(unattended[earlier], rolling, was, @loose, events, event)
+    }
+
+    prove every train in old @loose {
+      if train.is_held { rules.stays_put(train, @loose) }
+    } by {
+      rules.step_leaves_in_place(train, rolling, was, @loose, event)
+    }
+
+    if event is some(news) { events.push(news) }
   }
 
   events
@@ -240,6 +312,12 @@ fn Lot.roll_train(edit self, index: Int) -> Event? {
   proved require 0 <= index < @loose.size and not @loose[index].is_held
   claim @attendants == old @attendants
   claim every train in @loose { not train.is_held or (old @loose).has(train) }
+  claim rules.is_step((old @loose)[index], old @loose, @loose, result)
+  claim rules.is_announced(old self, self, rules.events_of(result))
+  claim every player: Player {
+    rules.money(self, player)
+      == rules.money(old self, player) + rules.pay_from_roll((old @loose)[index], player)
+  }
 
   train = @loose[index]
   if train.is_at_bank() { return @leave(index) }

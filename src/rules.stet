@@ -1,6 +1,8 @@
 // The rules of a move and of the slope, as the claims in lots.stet state them. None of this is
 // built into the game, and it mustn't be merged with the code that it judges.
 
+part proofs/rolling
+
 import ./grid { Direction, Patch, Spot }
 import ./lots { Event, Lot, Move }
 import ./trains { Player, Train }
@@ -181,5 +183,90 @@ pub spec fn is_exit(train: Train, event: Event) -> Bool {
     :returned(gone) => faces_bay(train) and is_let_go(train, gone)
     :lost(gone) => not faces_bay(train) and is_let_go(train, gone)
     :joined(_, _) => false
+  }
+}
+
+// Whether the train's carts are all in `whole`, in the same order and on the same squares. The
+// slope only joins trains that face south.
+pub spec fn is_part_of(train: Train, whole: Train) -> Bool {
+  start = train.rear.row - whole.rear.row
+  train == whole
+    or (train.facing == :south
+      and whole.facing == :south
+      and train.rear.column == whole.rear.column
+      and 0 <= start
+      and start + train.carts.size <= whole.carts.size
+      and whole.carts[start..start + train.carts.size] == train.carts)
+}
+
+pub spec fn stays_put(train: Train, now: [Train]) -> Bool {
+  any whole in now { is_part_of(train, whole) }
+}
+
+// Whether a cart stands right below the train, other than one that it should have joined.
+pub spec fn is_held_up(train: Train, now: [Train]) -> Bool {
+  (any other in now { other.patch().meets(row_below(train)) }) and every other in now {
+    not (train.facing == :south and train.is_right_behind(other))
+  }
+}
+
+pub spec fn row_below(train: Train) -> Patch {
+  patch = train.patch()
+  Patch { ..patch, top: patch.bottom + 1, bottom: patch.bottom + 1 }
+}
+
+// What a round's roll does to an unattended train.
+pub spec fn has_rolled(train: Train, now: [Train], events: [Event]) -> Bool {
+  if is_on_bank(train) {
+    return any event in events { is_exit(train, event) }
+  }
+
+  (any moved in now { is_shifted(train, :south, moved) })
+    or (stays_put(train, now) and is_held_up(train, now))
+}
+
+// A held train doesn't move, and is still held unless another has rolled into its back.
+pub spec fn has_stayed(train: Train, now: [Train], events: [Event]) -> Bool {
+  stays_put(train, now)
+    and (now.has(train) or any event in events { event is :joined(_, ahead) and ahead == train })
+}
+
+// Whether the event is one that the slope may cause by rolling this train.
+pub spec fn is_caused_by(train: Train, event: Event) -> Bool {
+  if event is :joined(behind, ahead) {
+    behind == train and train.facing == :south and train.is_right_behind(ahead)
+  } else {
+    is_on_bank(train) and is_exit(train, event)
+  }
+}
+
+// Whether a train that's there after a roll was there before, has rolled there or was made by one
+// of the joins.
+pub spec fn is_accounted_for(train: Train, was: [Train], events: [Event]) -> Bool {
+  was.has(train)
+    or (any from in was { not from.is_held and is_shifted(from, :south, train) })
+    or any event in events {
+      event is :joined(behind, ahead) and is_joined(behind, ahead, train)
+    }
+}
+
+pub spec fn pay_from_roll(train: Train, player: Player) -> Int {
+  if not train.is_held and is_on_bank(train) { pay_at_bank(train, player) } else { 0 }
+}
+
+// What rolling one train does, while the others stand still.
+pub spec fn is_step(train: Train, was: [Train], now: [Train], event: Event?) -> Bool {
+  match event {
+    some(:joined(behind, ahead)) => not is_on_bank(train)
+      and is_caused_by(train, :joined(behind, ahead))
+      and is_join(was, behind, ahead, now)
+    some(exit) => is_caused_by(train, exit)
+      and (every other in was { other == train or now.has(other) })
+      and every other in now { was.has(other) }
+    none => not is_on_bank(train)
+      and ((now == was and is_held_up(train, was))
+        or ((any moved in now { is_shifted(train, :south, moved) })
+          and (every other in was { other == train or now.has(other) })
+          and every other in now { was.has(other) or is_shifted(train, :south, other) }))
   }
 }
