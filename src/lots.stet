@@ -40,6 +40,10 @@ pub type Lot {
     (not train.is_held_by(:you) or train.rear == @attendants.you)
       and (not train.is_held_by(:computer) or train.rear == @attendants.computer)
   }
+  // Carts keep their order, even in a method that's added later.
+  claim every method {
+    rules.keeps_order(old self, self) and @letters == old @letters
+  }
 
 // Nobody holds two trains, since their rear carts would be on the same square.
 pub proof fn holds_one_at_most(lot: Lot, player: Player, one: Int, other: Int) {

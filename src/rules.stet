@@ -270,3 +270,19 @@ pub spec fn is_step(train: Train, was: [Train], now: [Train], event: Event?) -> 
           and every other in now { was.has(other) or is_shifted(train, :south, other) }))
   }
 }
+
+// Whether the first cart is nested right behind the second, in the lot, the bay or the river.
+pub spec fn is_nested(lot: Lot, behind: Char, ahead: Char) -> Bool {
+  (any train in lot.loose { train.has_nested(behind, ahead) })
+    or (any train in lot.returned { train.has_nested(behind, ahead) })
+    or any train in lot.lost { train.has_nested(behind, ahead) }
+}
+
+// Carts that are nested never part or change places.
+pub spec fn keeps_order(was: Lot, now: Lot) -> Bool {
+  every behind: Char {
+    every ahead: Char {
+      if is_nested(was, behind, ahead) { is_nested(now, behind, ahead) }
+    }
+  }
+}

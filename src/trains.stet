@@ -29,6 +29,13 @@ pub fn Train.stray(letter: Char, spot: Spot, facing: Direction) -> Train {
 
 pub fn Train.size(self) -> Int { @carts.size }
 
+// Whether the first cart is right behind the second.
+pub spec fn Train.has_nested(self, behind: Char, ahead: Char) -> Bool {
+  any place in 1..@carts.size {
+    @carts[place - 1].letter == behind and @carts[place].letter == ahead
+  }
+}
+
 // Control isn't stored, so it can't disagree with the rear cart.
 pub fn Train.owner(self) -> Player? { @carts[0].owner }
 
