@@ -89,6 +89,8 @@ pub fn Game.leader(self) -> Player? {
 
 // Makes one move for whoever has the turn.
 pub fn Game.play(edit self, move: Move) -> Event? {
+  claim terminates
+  claim never panics
   claim succeeds == (old @moves_left > 0 and after_move(old @lot, old @turn, move) succeeds)
   claim if succeeds { (@lot, result) == after_move(old @lot, old @turn, move) }
   claim if fails { identical(self, old self) } else { @moves_left == old @moves_left - 1 }
@@ -103,6 +105,8 @@ pub fn Game.play(edit self, move: Move) -> Event? {
 
 // A round is your turn and then the computer's. Returns what the slope did, if the round ended.
 pub fn Game.end_turn(edit self) -> List<Event> {
+  claim terminates
+  claim never panics
   claim @lot.loose.is_empty() or turns_left(self) < turns_left(old self)
 
   // The numbers are written out, so that a slip in a constant can't change the claims too.

@@ -192,6 +192,9 @@ pub fn Lot.play(edit self, player: Player, move: Move) -> Event? {
 // Every unattended train slides one square downhill, whichever way it faces. The lowest goes
 // first, so a train is never held up by one that's about to roll out of its way.
 pub fn Lot.roll(edit self) -> List<Event> {
+  claim terminates
+  claim never panics
+
   // Nobody is moved, or handed a train.
   claim @attendants == old @attendants
   claim every train in @loose { not train.is_held or (old @loose).has(train) }
@@ -218,7 +221,8 @@ pub fn Lot.roll(edit self) -> List<Event> {
   }
 
   var unattended = @loose.filter(train => not train.is_held), events = List<Event>()
-  unattended.sort_by(train => (-train.area().bottom, train.rear.column))
+  prove every train in unattended { train.patch().is_paved() }
+  unattended.sort_by(train => rolling_order(train))
   prove every rolling in unattended { (old @loose).has(rolling) and not rolling.is_held }
   prove every train in old @loose { train.is_held or unattended.has(train) }
   prove every one in 0..unattended.size {
@@ -312,8 +316,18 @@ pub fn Lot.roll_out(edit self) -> List<Event> {
   events
 }
 
+// The lowest comes first, and then the one that's furthest west.
+fn rolling_order(train: Train) -> (Int, Int) {
+  proved require train.patch().is_paved()
+  claim never panics
+
+  (-train.area().bottom, train.rear.column)
+}
+
 fn Lot.roll_train(edit self, index: Int) -> Event? {
   proved require 0 <= index < @loose.size and not @loose[index].is_held
+  claim terminates
+  claim never panics
   claim @attendants == old @attendants
   claim every train in @loose { not train.is_held or (old @loose).has(train) }
   claim rules.is_step((old @loose)[index], old @loose, @loose, result)
@@ -392,6 +406,9 @@ fn is_clear(group: [Train], area: Area, mover: Int) -> Bool {
 }
 
 fn Lot.find_ahead(self, index: Int) -> Int? {
+  proved require 0 <= index < @loose.size
+  claim never panics
+
   @loose.find_where(ahead => @loose[index].can_join(ahead))
 }
 
