@@ -29,8 +29,14 @@ const rules = """
   """
 
 pub type Session { game: Game, level: Level, has_quit: Bool = false }
+  // What you type is never played for the computer, and you're never asked with no move to make.
+  claim @game.is_over() or (@game.turn == :you and @game.moves_left > 0)
 
-pub fn Session.new(take game: Game, level: Level) -> Session { Session { game, level } }
+pub fn Session.new(take game: Game, level: Level) -> Session {
+  require game.turn == :you and game.moves_left > 0
+
+  Session { game, level }
+}
 
 pub fn Session.is_over(self) -> Bool { @has_quit or @game.is_over() }
 
@@ -91,6 +97,10 @@ fn Session.play(edit self, moves: [Move], ends_turn: Bool) -> List<Text> {
 
 // Ends your turn, plays the computer's and lets the carts roll.
 fn finish_round(edit game: Game, level: Level) -> List<Text> {
+  proved require game.turn == :you
+  claim game.is_over()
+    or (game.turn == :you and game.moves_left == 5 and game.round == old game.round + 1)
+
   _ = game.end_turn()
   moves = computer.choose_moves(game, level)
   names = if moves.is_empty() { "pass" } else { moves.map(move => view.move_name(move)).join(" ") }

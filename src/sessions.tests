@@ -1,3 +1,4 @@
+import random
 import ./helpers { at, held, lot_of, stray }
 import ./trains { Train }
 
@@ -45,4 +46,92 @@ test "any line gets an answer" (typed: List<Text>) {
   for line in typed {
     if not session.is_over() { expect not session.respond(line).is_empty() }
   }
+}
+
+test "a capture is announced for whoever makes it" {
+  var session =
+    session_with([held(:you, "A", at(0, 2), :east), held(:computer, "BC", at(1, 2), :east)])
+  expect session.respond("e")[1] == "  A nests into B-C. You capture the computer's train!"
+
+  session =
+    session_with([held(:computer, "A", at(4, 2), :south), held(:you, "BC", at(4, 3), :south)])
+  expect session.respond("p")[2] == "  A nests into B-C. The computer captures your train!"
+
+  session = session_with([stray("A", at(0, 8), :south), held(:you, "BC", at(0, 9), :south)])
+  lines = session.respond("p")
+  expect lines[2..4] == [
+    "The carts roll.",
+    "  A nests into B-C. A stray is now the rear cart, so you lose the train!",
+  ]
+  expect lines.last()?.starts_with("You're on foot.") == true
+}
+
+test "the hint is the hard level's choice, even on easy" {
+  var differences = 0
+  for seed in 0..10 {
+    var session = Session.new(games.deal(seed), :easy)
+    hard = computer.choose_moves(session.game, :hard)
+    if hard != computer.choose_moves(session.game, :easy) { differences += 1 }
+    expect commands.parse(session.respond("hint")[0].trim_prefix("Try: "))
+      == :play(hard, hard.size < 5)
+  }
+
+  expect differences > 0
+}
+
+// Plays the moves until the game is over, and adds what should be announced.
+fn replay(edit game: Game, moves: [Move], edit news: List<Text>) {
+  for move in moves {
+    if not game.is_over() and game.play(move) is some(event) {
+      news.push("  {view.describe(event)}")
+    }
+  }
+}
+
+// Types a line, and checks the reply and the new position against the game's own rules, with the
+// moves that the computer says it made. Returns whether the line was accepted.
+fn type_and_check(edit session: Session, moves: [Move], passes: Bool) -> Bool {
+  var game = copy session.game, news = List<Text>()
+  before = session.game
+  reply = session.respond(
+    moves.map(move => view.move_name(move)).join(" ") + if passes { " pass" } else { "" }
+  )
+  replay(edit game, moves, edit news) catch _ {
+    expect session.game == before and reply.size == 2 and reply[0].ends_with("Nothing has moved.")
+    return false
+  }
+
+  if (passes or game.moves_left == 0) and not game.is_over() {
+    _ = game.end_turn()
+    said = reply[news.size + 1]
+    :play(theirs, _) = commands.parse(said.trim_prefix("The computer plays: ")) else panic("{said}")
+    news.push(said)
+    replay(edit game, theirs, edit news)
+    if not game.is_over() {
+      news.push(
+        if game.round == 16 { "The store closes, and everything rolls." } else { "The carts roll." }
+      )
+      news += game.end_turn().map(event => "  {view.describe(event)}")
+    }
+  }
+
+  expect session.game == game
+  expect reply[1..reply.size - 1] == news + view.picture(game)
+  true
+}
+
+test "in whole games, a line is played in full or not at all, and all that happens is announced" {
+  set_time_limit(120s)
+  seed = each(0..10)
+  any_move: List<Move> = [:grab, :release, :go(:north), :go(:east), :go(:south), :go(:west)]
+  var session = Session.new(games.deal(seed), :easy), rng = random.new(seed), refused = 0
+  while not session.is_over() {
+    // A few good moves, and then up to two that may be refused.
+    var moves = computer.choose_moves(session.game, :easy)
+    moves.truncate(1 + rng.below(5))
+    for _ in 0..rng.below(3) { moves.push(any_move[rng.below(any_move.size)]) }
+    if not type_and_check(edit session, moves, moves.is_empty() or rng.chance(0.2)) { refused += 1 }
+  }
+
+  expect refused > 0
 }
