@@ -14,6 +14,8 @@ SPEC.md is a short brief, so the size of the lot, the moves and the prices are d
 5. After each round, every unattended train rolls downhill unless something is in its way. A held train stays put.
 6. A move that's refused changes nothing, and the computer plays by the same rules as I do.
 7. The game always ends, and it ends just when every cart is returned or afloat.
+8. An attendant holds one train at most, and stands on its rear cart.
+9. A move is made for whoever has the turn, and uses up just one of their moves.
 
 ## Other rules that a player would notice
 - The lot is 9 squares wide and 12 deep, with the bay below its middle column. Sixteen carts start in the top seven rows, facing any way.

@@ -25,15 +25,25 @@ The game begins by printing its rules. On lot 3, typing `n grab w` walks north t
 A train of six or more has no room to turn in the bay's column, so it can only be returned if it's built there, facing south. The computer doesn't know that, on either level. It sometimes builds one elsewhere, stands holding it until closing time, and earns nothing for it. Against a player who only passes, it ends with $0 that way on 3 of the first 100 lots: 59, 81 and 87. It can also get stuck with a train of five that's too near the bank to swing south, as it does on easy on lot 163.
 
 ## What's proved
-- Every cart is counted exactly once, as loose, returned or lost.
-- Trains join only nose to back and facing the same way. A join keeps the carts in order, and gives the train to the rear cart's owner.
-- A move leaves a train alone unless the mover owns its rear cart, grabs it as a stray or joins it from behind. No move changes the rival's money.
-- Loose carts stay inside the lot, and no two trains share a square.
-- A move that's refused changes nothing, and one that's made uses up a move. Each turn that ends either finishes the game or brings closing time nearer, and the game is over just when every cart is returned or lost.
+These hold in every position. src/rules.stet states the rules of a move and of the slope, apart from the code that carries them out.
+- **The carts.** Every cart is counted exactly once, as loose, returned or lost. Loose carts stay inside the lot, and no two share a square. Carts that are nested never part or change places.
+- **Joins.** Trains join only nose to back and facing the same way, and the whole train goes to the rear cart's owner.
+- **The attendants.** They stay in the lot. Each holds one train at most, and stands on its rear cart.
+- **Moves.** A move is accepted just when the rules allow it, which includes the room to turn, and does just what they say. It's made for whoever has the turn, and uses up one of their five. One that's refused changes nothing. A move never shifts the rival, and leaves a train alone unless the mover owns its rear cart, grabs it as a stray or joins it from behind.
+- **The slope.** The carts roll after the computer's turn, and at no other time. A held train stays put, and stays held unless another rolls into its back. Every other train rolls one square or over the bank, unless a cart stands right below it. One that's held up joins the train ahead if both face south. Nothing else moves or changes hands.
+- **Money.** A train of n carts pays 1 + 2 + … + n dollars when it enters the bay nose first, and only to its rear cart's owner. Nothing else changes a score, and the leader is whoever has more.
+- **The end.** The store closes after round 16 and no sooner, and every loose train then goes into the bay or the river. Each turn that ends either finishes the game or brings closing time nearer, and the game is over just when every cart is returned or lost. Making a move and ending a turn always finish, without a panic.
+- **The prompt.** Whenever you're asked for a move, it's your turn and you have one left.
+
+The proofs stop at the game's state and its list of what happened, so they don't cover the words on the screen. They trust what Stet's library says of its own functions. Apart from a move and the end of a turn, they say nothing of a call that panics.
 
 ## What's only tested
-- Which moves are allowed, the room to turn, rolling, and who is paid how much. A hundred whole games are compared, move by move, with a separate plain version of the rules.
-- That the computer attacks from the rear, releases trains that will roll home, and earns more on hard than on easy.
-- Reading commands, taking back a whole line, and all that's printed. A script plays twenty games against the built program.
+- The computer's choices: that it attacks from the rear, releases trains that will roll home, and earns more on hard than on easy. It changes the game only by the proved moves, but its search isn't proved to finish.
+- The options, reading commands, hints, and taking back a whole line. Ten whole sessions are replayed line by line, to check that your moves and the computer's are made as they're given, and that all that happens is announced.
+- All that's printed, including the scores, the counts, and who gains or loses a train. A script plays twenty games against the built program.
+- That a seed always deals the same sixteen strays.
 
-That the carts are dealt with distinct letters on squares of their own is checked at the start of each game.
+As a check on the claims themselves, a hundred whole games are compared, move by move, with a separate plain version of the rules.
+
+## What's checked as it runs
+At the start of each game: that the carts have distinct letters and squares of their own, that they and the attendants are in the lot, and that it's your turn.

@@ -199,6 +199,7 @@ pub fn Lot.roll(edit self) -> List<Event> {
   claim @attendants == old @attendants
   claim every train in @loose { not train.is_held or (old @loose).has(train) }
 
+  // A held train stays put, and any other rolls one square unless a cart is in its way.
   claim every train in old @loose {
     if train.is_held {
       rules.has_stayed(train, @loose, result)
@@ -223,6 +224,8 @@ pub fn Lot.roll(edit self) -> List<Event> {
   var unattended = @loose.filter(train => not train.is_held), events = List<Event>()
   prove every train in unattended { train.patch().is_paved() }
   unattended.sort_by(train => rolling_order(train))
+
+  // The queue has each unattended train once, and none comes before a lower one.
   prove every rolling in unattended { (old @loose).has(rolling) and not rolling.is_held }
   prove every train in old @loose { train.is_held or unattended.has(train) }
   prove every one in 0..unattended.size {
@@ -243,6 +246,7 @@ pub fn Lot.roll(edit self) -> List<Event> {
   }
 
   for done, rolling in unattended {
+    // The trains that wait are where they were, and the claims hold of those that are done.
     invariant every train in @loose { not train.is_held or (old @loose).has(train) }
     invariant every later in done..unattended.size { @loose.has(unattended[later]) }
     invariant every earlier in 0..done { rules.has_rolled(unattended[earlier], @loose, events) }
