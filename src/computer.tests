@@ -62,19 +62,25 @@ test "unopposed on lots 0 to 9, it finishes well before closing time" {
   expect game.round < games.last_round and game.lot.earnings(:computer) >= 10
 }
 
-// README.md gives these two limits of its play, so change that if they're lifted.
-test "unopposed on the first hundred lots, it fails only where it builds too long a train" {
+test "unopposed on the first hundred lots, it earns well and loses no train of six or more" {
   set_time_limit(120s)
   seed = each(0..100)
-  game = unopposed(seed)
-  if seed is 59 | 81 | 87 {
-    expect game.round == games.last_round and game.lot.earnings(:computer) == 0
-    expect game.lot.lost.any(train => train.owner() == :computer and train.size() >= 6)
-  } else {
-    expect game.lot.earnings(:computer) >= 10
-  }
+  lot = unopposed(seed).lot
+  expect not lot.lost.any(train => train.owner() == :computer and train.size() >= 6)
+
+  // On lot 81 it gives up a train of five, and makes do with smaller ones.
+  expect lot.earnings(:computer) >= if seed == 81 { 7 } else { 10 }
 }
 
+test "neither it nor a hint joins two trains into one that's too long to turn into the bay" {
+  player = each(Player.all)
+  var game = Game.new(lot_of([held(player, "ABC", at(1, 4), :east), stray("DEF", at(4, 4), :east)]))
+  if game.turn != player { _ = game.end_turn() }
+  play_turn(edit game, each(Level.all))
+  expect game.lot.loose.size == 2
+}
+
+// README.md gives this limit of its play, so change that if it's lifted.
 test "on lot 163, it's stuck with a train of five that's too near the bank to swing south" {
   game = unopposed(163)
   expect game.round == games.last_round and game.lot.earnings(:computer) == 0
