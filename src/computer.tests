@@ -80,6 +80,61 @@ test "neither it nor a hint joins two trains into one that's too long to turn in
   expect game.lot.loose.size == 2
 }
 
+// Whether any moves at all would return the computer's train, if it had the lot to itself.
+fn can_be_returned(train: Train) -> Bool {
+  var seen = Set<Lot>(), waiting: List<Lot> = [lot_of([train])]
+  while waiting.pop() is some(lot) {
+    if lot.earnings(:computer) > 0 { return true }
+    for direction in Direction.all {
+      var next = lot
+      _ = next.play(:computer, :go(direction)) catch _ { continue }
+      if seen.add(next) { waiting.push(next) }
+    }
+  }
+
+  false
+}
+
+// The squares where a train of this size could have its rear cart.
+fn rear_squares(size: Int, facing: Direction) -> List<Spot> {
+  List
+    .filled_by(grid.width * grid.height, n => at(n % grid.width, n / grid.width))
+    .filter(rear => rear.toward(facing, size - 1).is_in_lot())
+}
+
+type Length = Int where 1 <= it <= 9
+
+// It holds a train, which often has a stray right ahead that it could join. You never move.
+test "it's paid for a train that can be returned, and never holds on to one that can't" (
+  one: Length,
+  other: Length,
+  facing: Direction,
+  square: u8,
+  level: Level,
+) {
+  (size, size_if_joined) = (min(one, other), max(one, other))
+  squares = rear_squares(size_if_joined, facing)
+  rear = squares[Int(square) % squares.size]
+  train = held(:computer, "ABCDEFGHI"[..size], rear, facing)
+  var loose: List<Train> = [train]
+  if size < size_if_joined {
+    loose.push(stray("ABCDEFGHI"[size..size_if_joined], rear.toward(facing, size), facing))
+  }
+
+  var game = Game.new(lot_of(loose))
+  while not game.is_over() {
+    _ = game.end_turn()
+    play_turn(edit game, level)
+    if game.lot.find_held(:computer) is some(index) {
+      expect can_be_returned(game.lot.loose[index])
+    }
+  }
+
+  if loose.size == 1 and can_be_returned(train) {
+    expect game.lot.earnings(:computer) == train.worth()
+  }
+}
+
 // README.md gives this limit of its play, so change that if it's lifted.
 test "on lot 163, it's stuck with a train of five that's too near the bank to swing south" {
   game = unopposed(163)
