@@ -17,12 +17,12 @@ The game begins by printing its rules. On lot 3, typing `n grab w` walks north t
 - A turn has five moves, typed as words or letters: `n`, `e`, `s`, `w`, `grab` and `release`. `pass` ends it early. There are also `hint`, `look`, `help` and `quit`.
 - On foot, a direction walks one square. With a train in hand, it pushes, pulls back or turns the train.
 - Push a train into the back of another that faces the same way, and they join. Whoever owns the rear cart owns them all.
-- Trains of 1, 2, 3, 4 and 5 carts pay $1, $3, $6, $10 and $15, and so on, when they enter the bay nose first. A train of three needs 3 by 3 clear squares to turn, and one of four needs 4 by 4.
+- Trains of 1, 2, 3, 4 and 5 carts pay $1, $3, $6, $10 and $15, and so on, when they enter the bay nose first. A train of three needs 3 by 3 clear squares to turn, and one of four needs 4 by 4. One of six or more has no room to turn in the bay's column, so it can only be returned if it's built there, facing south.
 - After each round, every train that nobody holds rolls one square toward the river. A train that you've released is still yours, so you can aim it at the bay and go for another, if you dare leave its back open.
 - The game ends when every cart is returned or afloat, and the most money wins. After round 16 the store closes, and whatever is left rolls to the bottom.
 
 ## Where the computer plays badly
-A train of six or more has no room to turn in the bay's column, so it can only be returned if it's built there, facing south. The computer doesn't know that, on either level. It sometimes builds one elsewhere, stands holding it until closing time, and earns nothing for it. Against a player who only passes, it ends with $0 that way on 3 of the first 100 lots: 59, 81 and 87. It can also get stuck with a train of five that's too near the bank to swing south, as it does on easy on lot 163.
+It can get stuck with a train of five that's too near the bank to swing south, as it does on easy on lot 163.
 
 ## What's proved
 These hold in every position. src/rules.stet states the rules of a move and of the slope, apart from the code that carries them out.

@@ -55,7 +55,7 @@ fn all_plans(game: Game) -> List<Plan> {
 // A guess at what the player will end up with, in cents. It counts the deposits that are paid, the
 // trains that are on their way, and the best one that the player could fetch next.
 fn prospects(lot: Lot, player: Player) -> Int {
-  var cents = 100 * lot.earnings(player), best_errand = 0
+  var cents = 100 * lot.earnings(player), best_errand = 0, is_tied_up = false
   spot = lot.spot_of(player)
   busy_for = if lot.find_held(player) is some(index) {
     moves_to_aim(lot.loose[index]) + 1
@@ -65,7 +65,9 @@ fn prospects(lot: Lot, player: Player) -> Int {
 
   for train in lot.loose {
     if train.owner() == player.rival() { continue }
-    if train.owner() == player and train.is_aimed_at_bay() {
+    if is_hopeless(train) {
+      if train.is_held { is_tied_up = true }
+    } else if train.owner() == player and train.is_aimed_at_bay() {
       cents += train.worth() * (90 - rows_to_bank(train))
     } else if train.is_held {
       cents += train.worth() * max(78 - 4 * moves_to_aim(train), 10)
@@ -74,7 +76,14 @@ fn prospects(lot: Lot, player: Player) -> Int {
     }
   }
 
-  cents + best_errand
+  // Letting a hopeless train go has to beat holding it, even with nothing left to fetch.
+  if is_tied_up { cents - 1 } else { cents + best_errand }
+}
+
+// Whether the train isn't aimed at the bay, and is too long to turn in the bay's column.
+fn is_hopeless(train: Train) -> Bool {
+  room = max(grid.bay_column + 1, grid.width - grid.bay_column)
+  train.size() > room and not train.is_aimed_at_bay()
 }
 
 // What it's worth to go and grab a train that's so many moves away, while it rolls.
