@@ -135,11 +135,9 @@ test "it's paid for a train that can be returned, and never holds on to one that
   }
 }
 
-// README.md gives this limit of its play, so change that if it's lifted.
-test "on lot 163, it's stuck with a train of five that's too near the bank to swing south" {
-  game = unopposed(163)
-  expect game.round == games.last_round and game.lot.earnings(:computer) == 0
-  expect game.lot.lost.any(train => train.owner() == :computer and train.size() == 5)
+test "it doesn't get stuck near the bank with carts resting on its train" {
+  game = unopposed(each(163, 307, 507))
+  expect game.round < games.last_round and game.lot.earnings(:computer) > 0
 }
 
 test "the hard level outearns the easy one, from either seat" {
