@@ -1,3 +1,4 @@
+import random
 import ./helpers { at, held, lot_of, released, stray }
 
 fn play_turn(edit game: Game, level: Level) {
@@ -130,14 +131,39 @@ test "it's paid for a train that can be returned, and never holds on to one that
     }
   }
 
-  if loose.size == 1 and can_be_returned(train) {
-    expect game.lot.earnings(:computer) == train.worth()
-  }
+  if can_be_returned(train) { expect game.lot.earnings(:computer) >= train.worth() }
 }
 
 test "it doesn't get stuck near the bank with carts resting on its train" {
   game = unopposed(each(163, 307, 507))
   expect game.round < games.last_round and game.lot.earnings(:computer) > 0
+}
+
+// The computer holds a train of up to eight carts, and shorter strays are strewn all over the lot.
+fn crowded_lot(seed: Int) -> Lot {
+  var rng = random.new(seed), loose = List<Train>(), letters = "ABCDEFGHIJKLMNOP"[..]
+  while not letters.is_empty() {
+    size = min(1 + rng.below(if loose.is_empty() { 8 } else { 3 }), letters.size)
+    facing = Direction.all[rng.below(Direction.all.size)]
+    squares = rear_squares(size, facing)
+    train = stray(letters[..size], squares[rng.below(squares.size)], facing)
+    if loose.any(other => other.area().overlaps(train.area())) { continue }
+    loose.push(if loose.is_empty() { train.grabbed(:computer) } else { train })
+    letters = letters[size..]
+  }
+
+  lot_of(loose)
+}
+
+// If you only pass, a position that comes back will keep coming back until closing time.
+test "unopposed in a crowded lot, it never stands still or goes in circles" {
+  set_time_limit(120s)
+  var game = Game.new(crowded_lot(each(0..200))), seen = Set<Lot>()
+  while not game.is_over() {
+    expect seen.add(game.lot)
+    _ = game.end_turn()
+    play_turn(edit game, :easy)
+  }
 }
 
 test "the hard level outearns the easy one, from either seat" {
