@@ -21,9 +21,6 @@ The game begins by printing its rules. On lot 3, typing `n grab w` walks north t
 - After each round, every train that nobody holds rolls one square toward the river. A train that you've released is still yours, so you can aim it at the bay and go for another, if you dare leave its back open.
 - The game ends when every cart is returned or afloat, and the most money wins. After round 16 the store closes, and whatever is left rolls to the bottom.
 
-## Where the computer plays badly
-It can get stuck with a train of five that's too near the bank to swing south, as it does on easy on lot 163.
-
 ## What's proved
 These hold in every position. src/rules.stet states the rules of a move and of the slope, apart from the code that carries them out.
 - **The carts.** Every cart is counted exactly once, as loose, returned or lost. Loose carts stay inside the lot, and no two share a square. Carts that are nested never part or change places.
@@ -38,7 +35,7 @@ These hold in every position. src/rules.stet states the rules of a move and of t
 The proofs stop at the game's state and its list of what happened, so they don't cover the words on the screen. They trust what Stet's library says of its own functions. Apart from a move and the end of a turn, they say nothing of a call that panics.
 
 ## What's only tested
-- The computer's choices: that it attacks from the rear, releases trains that will roll home, and earns more on hard than on easy. It changes the game only by the proved moves, but its search isn't proved to finish.
+- The computer's choices: that it attacks from the rear, releases trains that will roll home, doesn't cling to a train that it can't return, and earns more on hard than on easy. It changes the game only by the proved moves, but its search isn't proved to finish.
 - The options, reading commands, hints, and taking back a whole line. Ten whole sessions are replayed line by line, to check that your moves and the computer's are made as they're given, and that all that happens is announced.
 - All that's printed, including the scores, the counts, and who gains or loses a train. A script plays twenty games against the built program.
 - That a seed always deals the same sixteen strays.

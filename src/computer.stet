@@ -2,7 +2,7 @@
 // It moves only through the game's own rules, so rear attacks and releases need no special cases.
 
 import ./games { Game }
-import ./grid { Direction, Spot }
+import ./grid { Area, Direction, Spot }
 import ./lots { Lot, Move }
 import ./trains { Player, Train }
 
@@ -65,7 +65,7 @@ fn prospects(lot: Lot, player: Player) -> Int {
 
   for train in lot.loose {
     if train.owner() == player.rival() { continue }
-    if is_hopeless(train) {
+    if is_too_long(train) or is_hemmed_in(train, lot) {
       if train.is_held { is_tied_up = true }
     } else if train.owner() == player and train.is_aimed_at_bay() {
       cents += train.worth() * (90 - rows_to_bank(train))
@@ -76,14 +76,23 @@ fn prospects(lot: Lot, player: Player) -> Int {
     }
   }
 
-  // Letting a hopeless train go has to beat holding it, even with nothing left to fetch.
+  // Letting go of a train that can't be aimed has to beat holding it, even with nothing to fetch.
   if is_tied_up { cents - 1 } else { cents + best_errand }
 }
 
 // Whether the train isn't aimed at the bay, and is too long to turn in the bay's column.
-fn is_hopeless(train: Train) -> Bool {
+fn is_too_long(train: Train) -> Bool {
   room = max(grid.bay_column + 1, grid.width - grid.bay_column)
   train.size() > room and not train.is_aimed_at_bay()
+}
+
+// Whether the train has to go uphill before it can swing south, and there's a cart above it.
+// Waiting is no use, since the cart will come to rest on it and stay for as long as it's held.
+fn is_hemmed_in(train: Train, lot: Lot) -> Bool {
+  if rows_short(train) <= 0 { return false }
+  area = train.area()
+  uphill = Area { ..area, top: 0, bottom: area.top - 1 }
+  lot.loose.any(other => other.area().overlaps(uphill))
 }
 
 // What it's worth to go and grab a train that's so many moves away, while it rolls.
@@ -100,9 +109,11 @@ fn moves_to_aim(train: Train) -> Int {
   moves = (grid.bay_column - train.rear.column).abs() + turns
 
   // A train that's too near the bank to swing south has to be taken uphill first.
-  rows_short = train.rear.row + train.size() - grid.height
-  if rows_short > 0 { moves + rows_short + 2 } else { moves }
+  if rows_short(train) > 0 { moves + rows_short(train) + 2 } else { moves }
 }
+
+// How far the train would reach over the bank if it swung south where it stands.
+fn rows_short(train: Train) -> Int { train.rear.row + train.size() - grid.height }
 
 fn rows_to_bank(train: Train) -> Int { grid.height - 1 - train.area().bottom }
 
