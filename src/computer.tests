@@ -156,14 +156,26 @@ fn crowded_lot(seed: Int) -> Lot {
 }
 
 // If you only pass, a position that comes back will keep coming back until closing time.
-test "unopposed in a crowded lot, it never stands still or goes in circles" {
-  set_time_limit(120s)
-  var game = Game.new(crowded_lot(each(0..200))), seen = Set<Lot>()
+fn expect_no_stall(lot: Lot) {
+  var game = Game.new(lot), seen = Set<Lot>()
   while not game.is_over() {
     expect seen.add(game.lot)
     _ = game.end_turn()
     play_turn(edit game, :easy)
   }
+}
+
+test "unopposed in a crowded lot, it never stands still or goes in circles" {
+  set_time_limit(120s)
+  expect_no_stall(crowded_lot(each(0..200)))
+}
+
+test "it doesn't hold its train still just to prop up another that it never fetches" {
+  expect_no_stall(lot_of([
+    held(:computer, "KLM", at(5, 9), :east),
+    released(:computer, "ABCP", at(7, 8), :north),
+    stray("DE", at(6, 4), :east),
+  ]))
 }
 
 test "the hard level outearns the easy one, from either seat" {
