@@ -57,11 +57,8 @@ fn all_plans(game: Game) -> List<Plan> {
 fn prospects(lot: Lot, player: Player) -> Int {
   var cents = 100 * lot.earnings(player), best_errand = 0, is_tied_up = false
   spot = lot.spot_of(player)
-  busy_for = if lot.find_held(player) is some(index) {
-    moves_to_aim(lot.loose[index]) + 1
-  } else {
-    0
-  }
+  in_hand = lot.find_held(player)
+  busy_for = if in_hand is some(index) { moves_to_aim(lot.loose[index]) + 1 } else { 0 }
 
   for train in lot.loose {
     if train.owner() == player.rival() { continue }
@@ -71,7 +68,8 @@ fn prospects(lot: Lot, player: Player) -> Int {
       cents += train.worth() * (90 - rows_to_bank(train))
     } else if train.is_held {
       cents += train.worth() * max(78 - 4 * moves_to_aim(train), 10)
-    } else {
+    } else if not (in_hand is some(index) and is_above(train, lot.loose[index])) {
+      // One that's above the train in hand isn't counted, or it would pay to stand and prop it up.
       best_errand = max(best_errand, errand_value(train, busy_for + distance(spot, train.rear)))
     }
   }
@@ -89,10 +87,13 @@ fn is_too_long(train: Train) -> Bool {
 // Whether the train has to go uphill before it can swing south, and there's a cart above it.
 // Waiting is no use, since the cart will come to rest on it and stay for as long as it's held.
 fn is_hemmed_in(train: Train, lot: Lot) -> Bool {
-  if rows_short(train) <= 0 { return false }
-  area = train.area()
-  uphill = Area { ..area, top: 0, bottom: area.top - 1 }
-  lot.loose.any(other => other.area().overlaps(uphill))
+  rows_short(train) > 0 and lot.loose.any(other => is_above(other, train))
+}
+
+// Whether the train would roll down onto the other, if that one stayed where it is.
+fn is_above(train: Train, other: Train) -> Bool {
+  area = other.area()
+  train.area().overlaps(Area { ..area, top: 0, bottom: area.top - 1 })
 }
 
 // What it's worth to go and grab a train that's so many moves away, while it rolls.

@@ -135,8 +135,13 @@ test "it's paid for a train that can be returned, and never holds on to one that
 }
 
 test "it doesn't get stuck near the bank with carts resting on its train" {
-  game = unopposed(each(163, 307, 507))
-  expect game.round < games.last_round and game.lot.earnings(:computer) > 0
+  var game = games.deal(each(163, 307, 507))
+  for _ in 1..games.last_round {
+    _ = game.end_turn()
+    play_turn(edit game, :easy)
+  }
+
+  expect game.is_over() and game.lot.earnings(:computer) >= 10
 }
 
 // The computer holds a train of up to eight carts, and shorter strays are strewn all over the lot.
