@@ -38,6 +38,7 @@ The proofs stop at the game's state and its list of what happened, so they don't
 - The computer's choices: that it attacks from the rear, releases trains that will roll home, doesn't cling to a train that it can't return, and earns more on hard than on easy. It changes the game only by the proved moves, but its search isn't proved to finish.
 - The options, reading commands, hints, and taking back a whole line. Ten whole sessions are replayed line by line, to check that your moves and the computer's are made as they're given, and that all that happens is announced.
 - All that's printed, including the scores, the counts, and who gains or loses a train. A script plays twenty games against the built program.
+- That the slope never reports a join twice, or one that didn't happen.
 - That a seed always deals the same sixteen strays.
 
 As a check on the claims themselves, a hundred whole games are compared, move by move, with a separate plain version of the rules.

@@ -238,7 +238,11 @@ test "whole games agree with the plain rules, for every move that could be tried
       }
 
       if turn == 32 and not game.is_over() { closings += 1 }
-      rolled_captures += game.end_turn().count(event => is_capture(event))
+      events = game.end_turn()
+      rolled_captures += events.count(event => is_capture(event))
+
+      // Each join or exit leaves one train fewer, so none is announced twice or made up.
+      expect events.size == model.lines.size - game.lot.loose.size
       if turn == 32 { model.close() } else if turn % 2 == 0 { model.roll() }
       expect observe(game) == model.tidied()
     }
