@@ -5,6 +5,8 @@ SPEC.md is a short brief, so the size of the lot, the moves and the prices are d
 - **Does a train stay yours after you release it?** Yes. The rear cart is still yours, so the train pays you if it rolls home, and your rival can only take it from behind.
 - **Who controls a train when a stray cart rolls into its back?** Nobody, since nobody owns the rear cart. Either attendant may grab it.
 - **What if an attendant holds a train forever?** The brief's ending would never come. So the store closes after a fixed round, both attendants let go, and what's left rolls into the bay or the river.
+- **Should a train of six or more be able to reach the bay?** The brief says that a longer train is worth more. Here one can't turn in the bay's column, so it pays only if it's built there, facing south. The game lets you build one elsewhere, and the prompt still gives its worth. The alternatives are a wider lot, or a warning in the game.
+- **Should an ordinary word be read as moves?** It is, if all its letters are moves, so `new` and `see` each spend three. The alternative is to need spaces between moves.
 
 ## Rules that must always hold
 1. Every cart is counted exactly once, as loose, returned or lost.
@@ -28,4 +30,5 @@ SPEC.md is a short brief, so the size of the lot, the moves and the prices are d
 - A stray that rolls into the bay counts as returned, and pays nobody.
 - If any move on a line is refused, the whole line is taken back. Moves after the one that ends the game are ignored.
 - A turn ends by itself after its fifth move. An empty line shows the lot again.
+- If a roll ends the game early, the last picture has the number of the round that would have come next.
 - Equal money is a tie. Quitting, or the end of the input, leaves the game unfinished and exits with 0.

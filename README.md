@@ -30,12 +30,12 @@ These hold in every position. src/rules.stet states the rules of a move and of t
 - **The slope.** The carts roll after the computer's turn, and at no other time. A held train stays put, and stays held unless another rolls into its back. Every other train rolls one square or over the bank, unless a cart stands right below it. One that's held up joins the train ahead if both face south. Nothing else moves or changes hands.
 - **Money.** A train of n carts pays 1 + 2 + … + n dollars when it enters the bay nose first, and only to its rear cart's owner. Nothing else changes a score, and the leader is whoever has more.
 - **The end.** The store closes after round 16 and no sooner, and every loose train then goes into the bay or the river. Each turn that ends either finishes the game or brings closing time nearer, and the game is over just when every cart is returned or lost. Making a move and ending a turn always finish, without a panic.
-- **The prompt.** Whenever you're asked for a move, it's your turn and you have one left.
+- **The prompt.** After each line that you type, either the game is over, or it's your turn and you have a move left.
 
 The proofs stop at the game's state and its list of what happened, so they don't cover the words on the screen. They trust what Stet's library says of its own functions. Apart from a move and the end of a turn, they say nothing of a call that panics.
 
 ## What's only tested
-- The computer's choices: that it attacks from the rear, releases trains that will roll home, doesn't cling to a train that it can't return, and earns more on hard than on easy. It changes the game only by the proved moves, but its search isn't proved to finish.
+- The computer's choices: that it attacks from the rear, releases trains that will roll home, doesn't cling to a train that it can't return, and earns more on hard than on easy. It plays by rules of thumb, so it can still misjudge a position. It changes the game only by the proved moves, but its search isn't proved to finish.
 - The options, reading commands, hints, and taking back a whole line. Ten whole sessions are replayed line by line, to check that your moves and the computer's are made as they're given, and that all that happens is announced.
 - All that's printed, including the scores, the counts, and who gains or loses a train. A script plays twenty games against the built program.
 - That the slope never reports a join twice, or one that didn't happen.
