@@ -1,12 +1,7 @@
 # Notes
 
 ## Open questions about the spec
-SPEC.md is a short brief, so the size of the lot, the moves and the prices are decided here. These are the readings that the owner might want otherwise.
-- **Does a train stay yours after you release it?** Yes. The rear cart is still yours, so the train pays you if it rolls home, and your rival can only take it from behind.
-- **Who controls a train when a stray cart rolls into its back?** Nobody, since nobody owns the rear cart. Either attendant may grab it.
-- **What if an attendant holds a train forever?** The brief's ending would never come. So the store closes after a fixed round, both attendants let go, and what's left rolls into the bay or the river.
-- **Should a train of six or more be able to reach the bay?** The brief says that a longer train is worth more. Here one can't turn in the bay's column, so it pays only if it's built there, facing south. The game lets you build one elsewhere, and the prompt still gives its worth. The alternatives are a wider lot, or a warning in the game.
-- **Should an ordinary word be read as moves?** It is, if all its letters are moves, so `new` and `see` each spend three. The alternative is to need spaces between moves.
+None.
 
 ## Rules that must always hold
 1. Every cart is counted exactly once, as loose, returned or lost.
@@ -18,17 +13,25 @@ SPEC.md is a short brief, so the size of the lot, the moves and the prices are d
 7. The game always ends, and it ends just when every cart is returned or afloat.
 8. An attendant holds one train at most, and stands on its rear cart.
 9. A move is made for whoever has the turn, and uses up just one of their moves.
+10. The game calls a train too long just when no moves could return it, even with the lot to itself.
+11. No picture shows a round that's never begun.
 
 ## Other rules that a player would notice
 - The lot is 9 squares wide and 12 deep, with the bay below its middle column. Sixteen carts start in the top seven rows, facing any way.
 - You always move first, and the carts roll after the computer's turn.
 - Attendants block nothing, and may share a square with a cart or each other. One whose train is captured stays where they stood, empty-handed.
+- A train that you release stays yours. It pays you if it rolls home, and your rival can only take it from behind.
+- A stray at the rear makes the train nobody's, and either attendant may grab it.
 - A join takes one move, and neither train changes its place.
+- A train is *too long* if it has six carts or more, and isn't both facing south and in the bay's column. It's legal to build one. While you hold one, the prompt says `too long to turn into the bay` in place of its worth. Any other train has its worth there, even one that's hemmed in.
+- Each join that leaves a train too long is followed at once by a warning, which names the whole train as that join left it. That goes for your joins, the computer's and the slope's, whoever owns the train, and even if it was too long already.
 - Pulling a train backward joins nothing, and nor does a train that rolls backward or sideways. It just stops.
 - A train that rests on a held one doesn't roll, and nor does anything that rests on it.
 - A train goes over the bank all in one piece. It's lost unless it faces south in the bay's column. Nobody can push or pull one into the river.
 - A stray that rolls into the bay counts as returned, and pays nobody.
-- If any move on a line is refused, the whole line is taken back. Moves after the one that ends the game are ignored.
+- A word made only of move letters, such as `new`, is read as moves.
+- If any move on a line is refused, the whole line is taken back, and prints no joins or warnings. Moves after the one that ends the game are ignored.
 - A turn ends by itself after its fifth move. An empty line shows the lot again.
-- If a roll ends the game early, the last picture has the number of the round that would have come next.
+- The store closes after round 16. Both attendants let go, and what's left rolls into the bay or the river.
+- However a game ends, its last picture has the number of the round in which it ended. A roll belongs to the round that it follows.
 - Equal money is a tie. Quitting, or the end of the input, leaves the game unfinished and exits with 0.
