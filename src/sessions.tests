@@ -135,3 +135,30 @@ test "in whole games, a line is played in full or not at all, and all that happe
 
   expect refused > 0
 }
+
+// Types the lines on easy, and returns the reply to the last one.
+fn last_reply(seed: Int, typed: [Str]) -> List<Text> {
+  var session = Session.new(games.deal(seed), :easy), reply = List<Text>()
+  for line in typed { reply = session.respond(line) }
+  reply
+}
+
+// The line above the last picture of a game that these lines finish.
+fn last_heading(seed: Int, typed: Str) -> Text {
+  reply = last_reply(seed, typed.words().list())
+  expect reply.last()?.ends_with("help):") == false
+  reply.first_where(line => line.starts_with("Round ")) else panic("the reply has no picture")
+}
+
+test "a game that a roll ends is last shown in the round before that roll" {
+  expect last_heading(1, "p ".repeat(11))
+    == "Round 11 of 16.  You $0, computer $15.  Carts: 0 loose, 5 returned, 11 lost."
+  expect last_heading(163, "p ".repeat(15)).starts_with("Round 15 of 16.")
+}
+
+test "a game that closing time or your own push ends is last shown in that round" {
+  expect last_heading(88, "p ".repeat(16))
+    == "Round 16 of 16.  You $0, computer $18.  Carts: 0 loose, 7 returned, 9 lost."
+  expect last_heading(7, "sseeg eeeee swenn nwwwp wwnsw nness sssrs wwwwg srsgs ngeee eesss")
+    == "Round 11 of 16.  You $18, computer $3.  Carts: 0 loose, 9 returned, 7 lost."
+}
