@@ -19,6 +19,10 @@ pub type Game {
 }
   claim 1 <= @round <= last_round
   claim 0 <= @moves_left <= moves_per_turn
+  // A round is only begun if there's a cart left to play for, whatever ends the game.
+  claim every method {
+    if @lot.loose.is_empty() { @round == old @round }
+  }
 
 // Counts the turns until closing time, including this one.
 spec fn turns_left(game: Game) -> Int {

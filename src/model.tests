@@ -19,6 +19,7 @@ type Model {
   dollars: Map<Player, Int> = Map.of_pairs([(Player.you, 0), (Player.computer, 0)]),
   returned: Text = "",
   lost: Text = "",
+  round: Int = 1,
 }
 
 const down: Square = (0, 1)
@@ -153,6 +154,12 @@ fn Model.close(edit self) {
   while not @lines.is_empty() { @roll() }
 }
 
+// The roll belongs to the round that it follows, and the next one begins only if the game goes on.
+fn Model.end_round(edit self) {
+  if @round == 16 { @close() } else { @roll() }
+  if not @lines.is_empty() { @round += 1 }
+}
+
 // The order of the lines, and of the carts that have left, isn't part of the rules.
 fn Model.tidied(self) -> Model {
   Model {
@@ -190,6 +197,7 @@ fn observe(game: Game) -> Model {
     dollars: Map.of(Player.all, player => (player, lot.earnings(player))),
     returned: letters(lot.returned),
     lost: letters(lot.lost),
+    round: game.round,
   }.tidied()
 }
 
@@ -243,7 +251,7 @@ test "whole games agree with the plain rules, for every move that could be tried
 
       // Each join or exit leaves one train fewer, so none is announced twice or made up.
       expect events.size == model.lines.size - game.lot.loose.size
-      if turn == 32 { model.close() } else if turn % 2 == 0 { model.roll() }
+      if turn % 2 == 0 { model.end_round() }
       expect observe(game) == model.tidied()
     }
 

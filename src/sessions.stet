@@ -31,6 +31,10 @@ const rules = """
 pub type Session { game: Game, level: Level, has_quit: Bool = false }
   // What you type is never played for the computer, and you're never asked with no move to make.
   claim @game.is_over() or (@game.turn == :you and @game.moves_left > 0)
+  // No line skips a round, and one that ends the game leaves it in the round that you typed it in.
+  claim every method {
+    @game.round == old @game.round or (@game.round == old @game.round + 1 and not @game.is_over())
+  }
 
 pub fn Session.new(take game: Game, level: Level) -> Session {
   require game.turn == :you and game.moves_left > 0

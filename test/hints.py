@@ -44,6 +44,10 @@ def play(arguments):
     counts = re.findall(r"Carts: (\d+) loose, (\d+) returned, (\d+) lost", text)
     assert all(sum(map(int, count)) == 16 for count in counts) and counts[-1][0] == "0", text
 
+    # Each picture has the round that you're asked to play, and the last has the one just played.
+    rounds = [int(number) for number in re.findall(r"^Round (\d+) of 16", text, re.MULTILINE)]
+    assert rounds == [*range(1, len(rounds)), len(rounds) - 1], text
+
     yours = sum(map(int, re.findall(r"you collect \$(\d+)", text)))
     theirs = sum(map(int, re.findall(r"the computer collects \$(\d+)", text)))
     if yours > theirs:
