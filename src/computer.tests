@@ -60,7 +60,7 @@ fn unopposed(seed: Int) -> Game {
 
 test "unopposed on lots 0 to 9, it finishes well before closing time" {
   game = unopposed(each(0..10))
-  expect game.round < games.last_round and game.lot.earnings(:computer) >= 10
+  expect game.round <= 14 and game.lot.earnings(:computer) >= 10
 }
 
 test "unopposed on the first hundred lots, it earns well and loses no train of six or more" {

@@ -118,7 +118,8 @@ pub fn Game.end_turn(edit self) -> List<Event> {
   claim if old @turn == :you {
     @round == old @round and @lot == old @lot and result.is_empty()
   } else if old @round < 16 {
-    @round == old @round + 1 and (@lot, result) == after_roll(old @lot)
+    (@lot, result) == after_roll(old @lot)
+      and @round == if @lot.loose.is_empty() { old @round } else { old @round + 1 }
   } else {
     @round == 16 and (@lot, result) == after_closing(old @lot)
   }
@@ -127,6 +128,7 @@ pub fn Game.end_turn(edit self) -> List<Event> {
   @moves_left = moves_per_turn
   if @turn == :computer { return [] }
   if @round == last_round { return @lot.roll_out() }
-  @round += 1
-  @lot.roll()
+  events = @lot.roll()
+  if not @is_over() { @round += 1 }
+  events
 }

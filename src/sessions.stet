@@ -102,8 +102,11 @@ fn Session.play(edit self, moves: [Move], ends_turn: Bool) -> List<Text> {
 // Ends your turn, plays the computer's and lets the carts roll.
 fn finish_round(edit game: Game, level: Level) -> List<Text> {
   proved require game.turn == :you
-  claim game.is_over()
-    or (game.turn == :you and game.moves_left == 5 and game.round == old game.round + 1)
+  claim if game.is_over() {
+    game.round == old game.round
+  } else {
+    game.turn == :you and game.moves_left == 5 and game.round == old game.round + 1
+  }
 
   _ = game.end_turn()
   moves = computer.choose_moves(game, level)
