@@ -136,16 +136,16 @@ test "in whole games, a line is played in full or not at all, and all that happe
   expect refused > 0
 }
 
-// Types the lines on easy, and returns the reply to the last one.
-fn last_reply(seed: Int, typed: [Str]) -> List<Text> {
+// Types each word as a line of its own, on easy, and returns the reply to the last one.
+fn last_reply(seed: Int, typed: Str) -> List<Text> {
   var session = Session.new(games.deal(seed), :easy), reply = List<Text>()
-  for line in typed { reply = session.respond(line) }
+  for line in typed.words() { reply = session.respond(line) }
   reply
 }
 
 // The line above the last picture of a game that these lines finish.
 fn last_heading(seed: Int, typed: Str) -> Text {
-  reply = last_reply(seed, typed.words().list())
+  reply = last_reply(seed, typed)
   expect reply.last()?.ends_with("help):") == false
   reply.first_where(line => line.starts_with("Round ")) else panic("the reply has no picture")
 }
@@ -161,4 +161,22 @@ test "a game that closing time or your own push ends is last shown in that round
     == "Round 16 of 16.  You $0, computer $18.  Carts: 0 loose, 7 returned, 9 lost."
   expect last_heading(7, "sseeg eeeee swenn nwwwp wwnsw nness sssrs wwwwg srsgs ngeee eesss")
     == "Round 11 of 16.  You $18, computer $3.  Carts: 0 loose, 9 returned, 7 lost."
+}
+
+fn last_prompt(seed: Int, typed: Str) -> Text {
+  last_reply(seed, typed).last() else panic("every line gets an answer")
+}
+
+test "the prompt promises nothing for a train that's too long" {
+  expect last_prompt(257, each("ssgee sssep e", "ssgee sssep e look"))
+    == "You hold O-G-B-M-P-K, facing east, too long to turn into the bay. 4 moves left (n e s w g r p, or help):"
+  expect last_prompt(927, "nngee eesp s")
+    .starts_with("You hold J-K-E-L-N-O, facing south, too long to turn into the bay. 4 moves left")
+}
+
+test "the prompt gives the worth of a train of five, or of six that's built facing the bay" {
+  expect last_prompt(343, "ngwep wssee sssn")
+    .starts_with("You hold I-J-A-H-F, facing south, worth $15. 1 move left")
+  expect last_prompt(877, "neegn nep sss")
+    .starts_with("You hold K-O-F-H-N-J, facing south, worth $21. 2 moves left")
 }
