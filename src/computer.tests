@@ -1,5 +1,5 @@
 import random
-import ./helpers { at, held, lot_of, released, stray }
+import ./helpers { at, can_be_returned, held, lot_of, rear_squares, released, stray }
 
 fn play_turn(edit game: Game, level: Level) {
   for move in choose_moves(game, level) { _ = game.play(move) }
@@ -79,28 +79,6 @@ test "neither it nor a hint joins two trains into one that's too long to turn in
   if game.turn != player { _ = game.end_turn() }
   play_turn(edit game, each(Level.all))
   expect game.lot.loose.size == 2
-}
-
-// Whether any moves at all would return the computer's train, if it had the lot to itself.
-fn can_be_returned(train: Train) -> Bool {
-  var seen = Set<Lot>(), waiting: List<Lot> = [lot_of([train])]
-  while waiting.pop() is some(lot) {
-    if lot.earnings(:computer) > 0 { return true }
-    for direction in Direction.all {
-      var next = lot
-      _ = next.play(:computer, :go(direction)) catch _ { continue }
-      if seen.add(next) { waiting.push(next) }
-    }
-  }
-
-  false
-}
-
-// The squares where a train of this size could have its rear cart.
-fn rear_squares(size: Int, facing: Direction) -> List<Spot> {
-  List
-    .filled_by(grid.width * grid.height, n => at(n % grid.width, n / grid.width))
-    .filter(rear => rear.toward(facing, size - 1).is_in_lot())
 }
 
 type Length = Int where 1 <= it <= 9

@@ -1,4 +1,4 @@
-// Short ways to set up a position.
+// Short ways to set up a position, and to find out what can come of one.
 
 import ./grid { Direction, Spot }
 import ./lots { Attendants, Lot }
@@ -30,4 +30,27 @@ pub fn lot_of(loose: [Train]) -> Lot {
   you = loose.first_where(train => train.is_held_by(:you))?.rear else at(0, 0)
   computer = loose.first_where(train => train.is_held_by(:computer))?.rear else at(8, 0)
   Lot.new(loose, Attendants { you, computer })
+}
+
+// Whether any moves at all would return a held train, with no other cart in the lot.
+pub fn can_be_returned(train: Train) -> Bool {
+  owner = train.owner() else panic("a held train has an owner")
+  var seen = Set<Lot>(), waiting: List<Lot> = [lot_of([train])]
+  while waiting.pop() is some(lot) {
+    if lot.earnings(owner) > 0 { return true }
+    for direction in Direction.all {
+      var next = lot
+      _ = next.play(owner, :go(direction)) catch _ { continue }
+      if seen.add(next) { waiting.push(next) }
+    }
+  }
+
+  false
+}
+
+// The squares where a train of this size could have its rear cart.
+pub fn rear_squares(size: Int, facing: Direction) -> List<Spot> {
+  List
+    .filled_by(grid.width * grid.height, n => at(n % grid.width, n / grid.width))
+    .filter(rear => rear.toward(facing, size - 1).is_in_lot())
 }
