@@ -62,7 +62,7 @@ fn prospects(lot: Lot, player: Player) -> Int {
 
   for train in lot.loose {
     if train.owner() == player.rival() { continue }
-    if is_too_long(train) or is_hemmed_in(train, lot) {
+    if train.is_too_long() or is_hemmed_in(train, lot) {
       if train.is_held { is_tied_up = true }
     } else if train.owner() == player and train.is_aimed_at_bay() {
       cents += train.worth() * (90 - rows_to_bank(train))
@@ -76,12 +76,6 @@ fn prospects(lot: Lot, player: Player) -> Int {
 
   // Letting go of a train that can't be aimed has to beat holding it, even with nothing to fetch.
   if is_tied_up { cents - 1 } else { cents + best_errand }
-}
-
-// Whether the train isn't aimed at the bay, and is too long to turn in the bay's column.
-fn is_too_long(train: Train) -> Bool {
-  room = max(grid.bay_column + 1, grid.width - grid.bay_column)
-  train.size() > room and not train.is_aimed_at_bay()
 }
 
 // Whether the train has to go uphill before it can swing south, and there's a cart above it.

@@ -88,6 +88,14 @@ pub fn Train.is_aimed_at_bay(self) -> Bool {
   @facing == :south and @rear.column == grid.bay_column
 }
 
+// Whether the train isn't aimed at the bay, and is too long to turn in the bay's column.
+pub fn Train.is_too_long(self) -> Bool {
+  claim result == (@carts.size >= 6 and not (@facing == :south and @rear.column == 4))
+
+  room = max(grid.bay_column + 1, grid.width - grid.bay_column)
+  @size() > room and not @is_aimed_at_bay()
+}
+
 pub fn Train.is_at_bank(self) -> Bool {
   claim result == (@patch().bottom == 11)
 

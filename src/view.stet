@@ -6,6 +6,7 @@ import ./lots { Event, Lot, Move }
 import ./trains { Player, Train }
 
 const square_width = 6
+const too_long = "too long to turn into the bay"
 
 table arrow(facing: Direction) -> Str {
   :north => "^"
@@ -84,7 +85,8 @@ fn square(lot: Lot, spot: Spot) -> Text {
 pub fn prompt(game: Game) -> Text {
   hands = if game.lot.find_held(:you) is some(index) {
     train = game.lot.loose[index]
-    "You hold {name(train)}, facing {train.facing.name}, worth ${train.worth()}"
+    value = if train.is_too_long() { too_long } else { "worth ${train.worth()}" }
+    "You hold {name(train)}, facing {train.facing.name}, {value}"
   } else {
     "You're on foot"
   }
