@@ -17,7 +17,7 @@ The game begins by printing its rules. On lot 3, typing `n grab w` walks north t
 - A turn has five moves, typed as words or letters: `n`, `e`, `s`, `w`, `grab` and `release`. `pass` ends it early. There are also `hint`, `look`, `help` and `quit`.
 - On foot, a direction walks one square. With a train in hand, it pushes, pulls back or turns the train.
 - Push a train into the back of another that faces the same way, and they join. Whoever owns the rear cart owns them all.
-- Trains of 1, 2, 3, 4 and 5 carts pay $1, $3, $6, $10 and $15, and so on, when they enter the bay nose first. A train of three needs 3 by 3 clear squares to turn, and one of four needs 4 by 4. One of six or more has no room to turn in the bay's column, so it can only be returned if it's built there, facing south.
+- Trains of 1, 2, 3, 4 and 5 carts pay $1, $3, $6, $10 and $15, and so on, when they enter the bay nose first. A train of three needs 3 by 3 clear squares to turn, and one of four needs 4 by 4. One of six or more has no room to turn in the bay's column, so it can only be returned if it's built there, facing south. Built any other way, it's *too long*, and the game says so after each join and in your prompt.
 - After each round, every train that nobody holds rolls one square toward the river. A train that you've released is still yours, so you can aim it at the bay and go for another, if you dare leave its back open.
 - The game ends when every cart is returned or afloat, and the most money wins. After round 16 the store closes, and whatever is left rolls to the bottom.
 
@@ -37,11 +37,12 @@ The proofs stop at the game's state and its list of what happened, so they don't
 ## What's only tested
 - The computer's choices: that it attacks from the rear, releases trains that will roll home, doesn't cling to a train that it can't return, and earns more on hard than on easy. It plays by rules of thumb, so it can still misjudge a position. It changes the game only by the proved moves, but its search isn't proved to finish.
 - The options, reading commands, hints, and taking back a whole line. Ten whole sessions are replayed line by line, to check that your moves and the computer's are made as they're given, and that all that happens is announced.
-- All that's printed, including the scores, the counts, and who gains or loses a train. A script plays twenty games against the built program.
+- All that's printed, including the scores, the counts, the round's number, the warnings, and who gains or loses a train. A script plays twenty games against the built program.
+- That a train which isn't too long could be returned, if it had the lot to itself. Every train that fits in the lot is tried, and its prompt is compared with a search of the game's own moves.
 - That the slope never reports a join twice, or one that didn't happen.
 - That a seed always deals the same sixteen strays.
 
 As a check on the claims themselves, a hundred whole games are compared, move by move, with a separate plain version of the rules.
 
 ## What's checked as it runs
-At the start of each game: that the carts have distinct letters and squares of their own, that they and the attendants are in the lot, and that it's your turn.
+At the start of each game: that the carts have distinct letters and squares of their own, that they and the attendants are in the lot, and that it's your turn. As a join is announced: that one of its trains was right behind the other.

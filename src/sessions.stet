@@ -88,7 +88,7 @@ fn Session.play(edit self, moves: [Move], ends_turn: Bool) -> List<Text> {
       return ["{culprit}: {reason}. Nothing has moved.", view.prompt(@game)]
     }
 
-    if event is some(news) { lines.push("  {view.describe(news)}") }
+    if event is some(news) { lines += view.announce(news) }
   }
 
   if (ends_turn or game.moves_left == 0) and not game.is_over() {
@@ -114,11 +114,11 @@ fn finish_round(edit game: Game, level: Level) -> List<Text> {
   var lines: List<Text> = ["The computer plays: {names}"]
   for move in moves {
     event = game.play(move) catch _ { panic("the computer plans with the game's own rules") }
-    if event is some(news) { lines.push("  {view.describe(news)}") }
+    if event is some(news) { lines += view.announce(news) }
   }
 
   if game.is_over() { return lines }
   is_closing = game.round == games.last_round
   lines.push(if is_closing { "The store closes, and everything rolls." } else { "The carts roll." })
-  lines + game.end_turn().map(news => "  {view.describe(news)}")
+  lines + game.end_turn().flat_map(news => view.announce(news))
 }

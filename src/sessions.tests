@@ -79,12 +79,19 @@ test "the hint is the hard level's choice, even on easy" {
   expect differences > 0
 }
 
+// What should be said of an event. The warning is worked out from the rule's own words.
+fn expected_news(event: lots.Event) -> List<Text> {
+  line = "  {view.describe(event)}"
+  :joined(behind, ahead) = event else return [line]
+  letters = (behind.carts + ahead.carts).map(cart => "{cart.letter}")
+  if letters.size < 6 or (ahead.facing == :south and ahead.rear.column == 4) { return [line] }
+  [line, "  {letters.join("-")} is too long to turn into the bay."]
+}
+
 // Plays the moves until the game is over, and adds what should be announced.
 fn replay(edit game: Game, moves: [Move], edit news: List<Text>) {
   for move in moves {
-    if not game.is_over() and game.play(move) is some(event) {
-      news.push("  {view.describe(event)}")
-    }
+    if not game.is_over() and game.play(move) is some(event) { news += expected_news(event) }
   }
 }
 
@@ -111,7 +118,7 @@ fn type_and_check(edit session: Session, moves: [Move], passes: Bool) -> Bool {
       news.push(
         if game.round == 16 { "The store closes, and everything rolls." } else { "The carts roll." }
       )
-      news += game.end_turn().map(event => "  {view.describe(event)}")
+      news += game.end_turn().flat_map(event => expected_news(event))
     }
   }
 
@@ -179,4 +186,88 @@ test "the prompt gives the worth of a train of five, or of six that's built faci
     .starts_with("You hold I-J-A-H-F, facing south, worth $15. 1 move left")
   expect last_prompt(877, "neegn nep sss")
     .starts_with("You hold K-O-F-H-N-J, facing south, worth $21. 2 moves left")
+}
+
+// The lines of a reply that come before its picture.
+fn news_in(reply: [Text]) -> List<Text> {
+  picture_start =
+    reply.find_where(line => line.starts_with("Round ")) else panic("the reply has no picture")
+  copy reply[1..picture_start]
+}
+
+test "your own join is followed by a warning if it leaves the train too long" {
+  expect news_in(last_reply(257, "ssgee sssep e")) == [
+    "  O-G-B nests into M-P-K. You capture the computer's train!",
+    "  O-G-B-M-P-K is too long to turn into the bay.",
+  ]
+  [join, warning] = news_in(last_reply(927, "nngee eesp s")) else panic("expected two lines")
+  expect join.contains(" nests into ")
+  expect warning == "  J-K-E-L-N-O is too long to turn into the bay."
+}
+
+test "a train of five gets no warning, nor does six facing the bay, nor a look" {
+  reply = each(
+    last_reply(343, "ngwep wssee sssn"),
+    last_reply(877, "neegn nep sss"),
+    last_reply(257, "ssgee sssep e look"),
+  )
+
+  expect not reply.any(line => line.contains(" is too long"))
+}
+
+test "a line that's taken back prints no warning" {
+  expect last_reply(257, "ssgee sssep eg") == [
+    "Move 2 (grab): you're already holding a train. Nothing has moved.",
+    last_prompt(257, "ssgee sssep"),
+  ]
+}
+
+test "the slope's join is followed by a warning, though the train is now nobody's" {
+  expect news_in(last_reply(343, "ngwep wssee sssn p")).last_items(3) == [
+    "The carts roll.",
+    "  G nests into I-J-A-H-F. A stray is now the rear cart, so you lose the train!",
+    "  G-I-J-A-H-F is too long to turn into the bay.",
+  ]
+}
+
+test "the computer's join is followed by a warning" {
+  var session =
+    session_with([held(:computer, "A", at(0, 2), :east), held(:you, "BCDEF", at(1, 2), :east)])
+  expect session.respond("p")[2..4] == [
+    "  A nests into B-C-D-E-F. The computer captures your train!",
+    "  A-B-C-D-E-F is too long to turn into the bay.",
+  ]
+}
+
+test "each of your joins has its own warning, even if the train was too long already" {
+  var session = session_with([
+    held(:you, "ABCDEF", at(0, 2), :east),
+    stray("G", at(6, 2), :east),
+    stray("H", at(7, 2), :east),
+  ])
+
+  expect news_in(session.respond("ee")) == [
+    "  A-B-C-D-E-F nests into G. The train is yours.",
+    "  A-B-C-D-E-F-G is too long to turn into the bay.",
+    "  A-B-C-D-E-F-G nests into H. The train is yours.",
+    "  A-B-C-D-E-F-G-H is too long to turn into the bay.",
+  ]
+}
+
+test "in a roll with several joins, each warning names the train as that join left it" {
+  var session = session_with([
+    stray("A", at(0, 4), :south),
+    stray("B", at(0, 5), :south),
+    stray("C", at(0, 6), :south),
+    held(:you, "DEFG", at(0, 7), :south),
+  ])
+
+  expect news_in(session.respond("p")).last_items(6) == [
+    "The carts roll.",
+    "  C nests into D-E-F-G. A stray is now the rear cart, so you lose the train!",
+    "  B nests into C-D-E-F-G. The train is nobody's.",
+    "  B-C-D-E-F-G is too long to turn into the bay.",
+    "  A nests into B-C-D-E-F-G. The train is nobody's.",
+    "  A-B-C-D-E-F-G is too long to turn into the bay.",
+  ]
 }

@@ -105,6 +105,19 @@ pub fn move_name(move: Move) -> Str {
   }
 }
 
+// All the lines that an event gets, whoever caused it.
+pub fn announce(event: Event) -> List<Text> {
+  require if event is :joined(behind, ahead) { behind.can_join(ahead) }
+
+  var lines: List<Text> = ["  {describe(event)}"]
+  if event is :joined(behind, ahead) {
+    whole = behind.joined(ahead)
+    if whole.is_too_long() { lines.push("  {name(whole)} is {too_long}.") }
+  }
+
+  lines
+}
+
 pub fn describe(event: Event) -> Text {
   match event {
     :joined(behind, ahead) =>
