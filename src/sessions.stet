@@ -23,6 +23,8 @@ const rules = """
   - A train of 1, 2, 3, 4 or 5 carts is worth $1, $3, $6, $10 or $15, and so on.
     It's returned when it goes into the bay nose first, facing south.
   - A train swings around its rear cart. 3 carts need 3 by 3 squares to turn.
+  - A train of six or more can only be returned if it's built in the bay's
+    column, facing south.
   - After each round, every train that nobody holds rolls one square south.
     If it faces south, it can roll into the back of another and join it.
   - After round {games.last_round} the store closes, and everything rolls to the bottom.

@@ -41,6 +41,14 @@ test "closing time is announced, and ends the game" {
   expect lines.last() == "It's a tie, at $0 each." and session.is_over()
 }
 
+test "the opening rules and the help say how a long train can be returned" {
+  var session = session_with([stray("A", at(1, 0), :south)])
+  words = each(session.opening(), session.respond("help"))[0].words().list().join(" ")
+  expect words.contains(
+    "A train of six or more can only be returned if it's built in the bay's column, facing south."
+  )
+}
+
 test "any line gets an answer" (typed: List<Text>) {
   var session = session_with([stray("A", at(1, 0), :south)])
   for line in typed {
