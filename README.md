@@ -29,6 +29,7 @@ These hold in every position. src/rules.stet states the rules of a move and of t
 - **Moves.** A move is accepted just when the rules allow it, which includes the room to turn, and does just what they say. It's made for whoever has the turn, and uses up one of their five. One that's refused changes nothing. A move never shifts the rival, and leaves a train alone unless the mover owns its rear cart, grabs it as a stray or joins it from behind.
 - **The slope.** The carts roll after the computer's turn, and at no other time. A held train stays put, and stays held unless another rolls into its back. Every other train rolls one square or over the bank, unless a cart stands right below it. One that's held up joins the train ahead if both face south. Nothing else moves or changes hands.
 - **Money.** A train of n carts pays 1 + 2 + … + n dollars when it enters the bay nose first, and only to its rear cart's owner. Nothing else changes a score, and the leader is whoever has more.
+- **Long trains.** A train is too long just when it has six carts or more, and isn't both facing south and in the bay's column. It's then never returned: after any move, join or roll, it's still too long or it's in the river.
 - **The end.** The store closes after round 16 and no sooner, and every loose train then goes into the bay or the river. Each turn that ends either finishes the game or brings closing time nearer, and the game is over just when every cart is returned or lost. The next round begins after a roll just when a cart is still loose, so a finished game keeps the number of the round in which it ended. Making a move and ending a turn always finish, without a panic.
 - **The prompt.** After each line that you type, either the game is over, or it's your turn and you have a move left.
 

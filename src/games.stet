@@ -3,6 +3,7 @@
 import random
 import ./grid { Direction, Spot }
 import ./lots { Attendants, Event, Lot, Move }
+import ./rules
 import ./trains { Player, Train }
 
 pub const moves_per_turn = 5
@@ -122,6 +123,14 @@ pub fn Game.end_turn(edit self) -> List<Event> {
       and @round == if @lot.loose.is_empty() { old @round } else { old @round + 1 }
   } else {
     @round == 16 and (@lot, result) == after_closing(old @lot)
+  }
+
+  // A train that's too long stays so, until it's lost in the river.
+  claim every train in old @lot.loose {
+    if train.is_too_long() {
+      rules.is_still_too_long(train, @lot.loose)
+        or any event in result { event is :lost(gone) and gone.carts == train.carts }
+    }
   }
 
   @turn = @turn.rival()

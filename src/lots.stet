@@ -174,7 +174,12 @@ pub fn Lot.play(edit self, player: Player, move: Move) -> Event? {
     @returned == old @returned
   }
 
-  // Nor does it move the rival.
+  // No move returns a train that's too long, or makes it one that isn't.
+  claim every train in old @loose {
+    if train.is_too_long() { rules.is_still_too_long(train, @loose) }
+  }
+
+  // No move shifts the rival.
   claim @spot_of(player.rival()) == (old self).spot_of(player.rival())
 
   match move {

@@ -286,3 +286,10 @@ pub spec fn keeps_order(was: Lot, now: Lot) -> Bool {
     }
   }
 }
+
+// Whether the train's rear cart is in one of these trains, and the game calls that one too long.
+pub spec fn is_still_too_long(train: Train, now: [Train]) -> Bool {
+  any whole in now {
+    whole.is_too_long() and any cart in whole.carts { cart.letter == train.carts[0].letter }
+  }
+}
