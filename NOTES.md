@@ -13,8 +13,11 @@ None.
 7. The game always ends, and it ends just when every cart is returned or afloat.
 8. An attendant holds one train at most, and stands on its rear cart.
 9. A move is made for whoever has the turn, and uses up just one of their moves.
-10. The game calls a train too long just when no moves could return it, even with the lot to itself.
+10. The game calls a train too long just when no moves could return it without unhooking, even with the lot to itself.
 11. No picture shows a round that's never begun.
+12. Unhooking moves no cart and changes no score. The rear part followed by the front part is the old train, in order, and both belong to whoever unhooked.
+13. Nested carts part only when the attendant who holds them unhooks, and only at that place.
+14. A train that's too long is never returned unless it's first unhooked.
 
 ## Other rules that a player would notice
 - The lot is 9 squares wide and 12 deep, with the bay below its middle column. Sixteen carts start in the top seven rows, facing any way.
@@ -25,6 +28,12 @@ None.
 - A join takes one move, and neither train changes its place.
 - A train is *too long* if it has six carts or more, and isn't both facing south and in the bay's column. It's legal to build one. While you hold one, the prompt says `too long to turn into the bay` in place of its worth. Any other train has its worth there, even one that's hemmed in.
 - Each join that leaves a train too long is followed at once by a warning, which names the whole train as that join left it. That goes for your joins, the computer's and the slope's, whoever owns the train, and even if it was too long already.
+- `unhook N` takes one move. You keep hold of the rear part, and the front N carts are yours as if you had released them, whoever had them before. The two are then ordinary trains, which rejoin only by a push or the slope.
+- Unhooking is refused on foot, and if either part would have no cart. It's announced like a join, and then each part that's too long gets the warning, the rear part first.
+- N is one or two digits. It's typed as `unhook 2`, `u 2` or `u2`, and printed as `unhook 2`. The word `unhook` or `u` with no such number after it is asked for one, and nothing on its line is played.
+- Only the form `u2` runs together with other letters. Any other word with a `u` is an unknown command, such as `up`, `eu`, `u123` or `unhook2`.
+- The computer and the hints split a train that's too long, and bring home what they can. They may make such a join on purpose, and don't waste turns unhooking and rejoining the same carts.
+- If you only pass on lots 1000 to 1199, easy earns at least $3,800 in all, and hard earns more. No reply takes over a second.
 - Pulling a train backward joins nothing, and nor does a train that rolls backward or sideways. It just stops.
 - A train that rests on a held one doesn't roll, and nor does anything that rests on it.
 - A train goes over the bank all in one piece. It's lost unless it faces south in the bay's column. Nobody can push or pull one into the river.
