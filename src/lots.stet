@@ -64,9 +64,13 @@ pub spec fn is_vacant(group: [Train], patch: Patch, mover: Int) -> Bool {
 }
 
 // With a train in hand, `go` pushes it, pulls it back or turns it, depending on the way it faces.
-pub type Move = go(Direction) | grab | release
+pub type Move = go(Direction) | grab | release | unhook(count: Int)
 
-pub type Event = joined(behind: Train, ahead: Train) | returned(Train) | lost(Train)
+pub type Event =
+  | joined(behind: Train, ahead: Train)
+  | unhooked(behind: Train, ahead: Train)
+  | returned(Train)
+  | lost(Train)
 
 pub table Refusal | message: Str {
   edge_of_lot     | "that's the edge of the lot"
@@ -76,6 +80,7 @@ pub table Refusal | message: Str {
   empty_handed    | "you aren't holding a train"
   no_handle       | "there's no rear cart on your square"
   not_yours       | "the rear cart isn't yours, so you can only take that train from behind"
+  empty_part      | "each part needs at least one cart"
 }
 
 pub fn Lot.new(take loose: List<Train>, attendants: Attendants) -> Lot {
@@ -189,6 +194,7 @@ pub fn Lot.play(edit self, player: Player, move: Move) -> Event? {
     }
     :grab => @grab(player)
     :release => @release(player)
+    :unhook(count) => return @unhook(player, count)
   }
 
   none
@@ -374,6 +380,15 @@ fn Lot.grab(edit self, player: Player) {
 fn Lot.release(edit self, player: Player) {
   index = @find_held(player) else fail Refusal.empty_handed
   @loose[index] = @loose[index].released()
+}
+
+fn Lot.unhook(edit self, player: Player, count: Int) -> Event {
+  index = @find_held(player) else fail Refusal.empty_handed
+  if not (0 < count < @loose[index].size()) { fail Refusal.empty_part }
+  (behind, ahead) = @loose[index].unhooked(count)
+  @loose[index] = behind
+  @loose.push(ahead)
+  :unhooked(behind, ahead)
 }
 
 fn Lot.steer(edit self, player: Player, index: Int, direction: Direction) -> Event? {

@@ -83,9 +83,24 @@ fn Model.play(edit self, player: Player, move: Move) -> Bool {
       @lines[index].is_held = true
     }
     (:release, some(index)) => @lines[index].is_held = false
-    (:grab, some(_)) | (:release, none) => return false
+    (:unhook(count), some(index)) => return @unhook(player, index, count)
+    (:grab, some(_)) | (:release, none) | (:unhook(_), none) => return false
   }
 
+  true
+}
+
+// Hands the carts over one at a time, from the nose.
+fn Model.unhook(edit self, player: Player, index: Int, count: Int) -> Bool {
+  edit line = @lines[index]
+  if count == 0 or count >= line.squares.size { return false }
+  var front = Line { letters: "", squares: [], facing: line.facing, owner: player, is_held: false }
+  for _ in 0..count {
+    front.letters.insert(0, "{line.letters.pop() else panic("the line is long enough")}")
+    front.squares.insert(0, line.squares.pop() else panic("the line is long enough"))
+  }
+
+  @lines.push(front)
   true
 }
 
@@ -202,6 +217,7 @@ fn observe(game: Game) -> Model {
 }
 
 const all_moves: List<Move> = [:grab, :release, :go(:north), :go(:east), :go(:south), :go(:west)]
+  + List.filled_by(5, count => Move.unhook(count))
 
 // Makes a move in both, and returns what the game says happened.
 fn play_both(edit game: Game, edit model: Model, move: Move) -> lots.Event? {
@@ -226,7 +242,7 @@ fn is_capture(event: lots.Event?) -> Bool {
 // Random moves alone would seldom build a train, so the computer plays most of the turns.
 test "whole games agree with the plain rules, for every move that could be tried on the way" {
   set_time_limit(120s)
-  var pushed_captures = 0, rolled_captures = 0, closings = 0
+  var pushed_captures = 0, rolled_captures = 0, closings = 0, unhookings = 0
   for seed in 0..100 {
     var game = games.deal(seed), model = observe(game), rng = random.new(seed)
     for turn in 1..=32 {
@@ -242,7 +258,9 @@ test "whole games agree with the plain rules, for every move that could be tried
           _ = play_both(edit game_aside, edit model_aside, other)
         }
 
-        if is_capture(play_both(edit game, edit model, move)) { pushed_captures += 1 }
+        event = play_both(edit game, edit model, move)
+        if is_capture(event) { pushed_captures += 1 }
+        if event is some(:unhooked(_, _)) { unhookings += 1 }
       }
 
       if turn == 32 and not game.is_over() { closings += 1 }
@@ -259,5 +277,5 @@ test "whole games agree with the plain rules, for every move that could be tried
   }
 
   // The games have to reach the rare cases, or they'd show little.
-  expect pushed_captures > 0 and rolled_captures > 0 and closings > 0
+  expect pushed_captures > 0 and rolled_captures > 0 and closings > 0 and unhookings > 0
 }

@@ -24,6 +24,22 @@ pub spec fn is_joined(behind: Train, ahead: Train, whole: Train) -> Bool {
     and whole.is_held == behind.is_held
 }
 
+// Whether the two parts are the whole train's carts, in the same order and on the same squares.
+// Both are the player's, who holds just the rear one.
+pub spec fn is_split(whole: Train, player: Player, behind: Train, ahead: Train) -> Bool {
+  kept = behind.carts.size
+  kept + ahead.carts.size == whole.carts.size
+    and behind.carts == whole.carts[..kept]
+    and ahead.carts[0].letter == whole.carts[kept].letter
+    and ahead.carts[1..] == whole.carts[kept + 1..]
+    and behind.rear == whole.rear
+    and behind.facing == whole.facing
+    and behind.is_right_behind(ahead)
+    and behind.is_held_by(player)
+    and ahead.carts[0].owner == player
+    and not ahead.is_held
+}
+
 pub spec fn faces_bay(train: Train) -> Bool { train.facing == :south and train.rear.column == 4 }
 
 pub spec fn is_on_bank(train: Train) -> Bool { train.patch().bottom == 11 }
@@ -45,7 +61,8 @@ pub spec fn allows(lot: Lot, player: Player, move: Move) -> Bool {
       train.rear == spot and (train.carts[0].owner is none or train.carts[0].owner == player)
     }
     (:release, some(_)) => true
-    (:grab, some(_)) | (:release, none) => false
+    (:unhook(count), some(index)) => 1 <= count < lot.loose[index].carts.size
+    (:grab, some(_)) | (:release, none) | (:unhook(_), none) => false
   }
 }
 
@@ -76,7 +93,12 @@ pub spec fn is_outcome(was: Lot, player: Player, move: Move, now: Lot, event: Ev
       train = changed(was, index, now) else return false
       event is none and now.spot_of(player) == spot and is_let_go(was.loose[index], train)
     }
-    (:grab, some(_)) | (:release, none) => false
+    (:unhook(count), some(index)) => event is some(:unhooked(behind, ahead))
+      and is_split(was.loose[index], player, behind, ahead)
+      and ahead.carts.size == count
+      and now.loose == was.loose.with_item_at(index, behind) + [ahead]
+      and now.spot_of(player) == spot
+    (:grab, some(_)) | (:release, none) | (:unhook(_), none) => false
   }
 }
 
@@ -112,7 +134,7 @@ pub spec fn is_steered(
       and is_on_bank(train)
       and is_let_go(train, gone)
       and now.loose == was.loose.without(index)
-    some(:lost(_)) => false
+    some(:lost(_)) | some(:unhooked(_, _)) => false
   }
 }
 
@@ -182,7 +204,7 @@ pub spec fn is_exit(train: Train, event: Event) -> Bool {
   match event {
     :returned(gone) => faces_bay(train) and is_let_go(train, gone)
     :lost(gone) => not faces_bay(train) and is_let_go(train, gone)
-    :joined(_, _) => false
+    :joined(_, _) | :unhooked(_, _) => false
   }
 }
 

@@ -154,3 +154,17 @@ pub fn Train.joined(self, ahead: Train) -> Train {
 
   Train { ..self, carts: @carts + ahead.carts }
 }
+
+// Takes so many carts off the front, and returns the rear part and then the front one. No cart
+// moves, and the front part goes to this train's owner, whoever had its carts before.
+pub fn Train.unhooked(self, count: Int) -> (Train, Train) {
+  proved require 0 < count < @carts.size
+
+  kept = @size() - count
+  var carts = copy @carts[kept..]
+  carts[0].owner = @owner()
+  (
+    Train { ..self, carts: @carts[..kept] },
+    Train { ..self, carts, rear: @rear.toward(@facing, kept), is_held: false },
+  )
+}

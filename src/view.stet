@@ -97,11 +97,12 @@ pub fn prompt(game: Game) -> Text {
 // From the rear cart to the nose.
 fn name(train: Train) -> Text { train.carts.map(cart => "{cart.letter}").join("-") }
 
-pub fn move_name(move: Move) -> Str {
+pub fn move_name(move: Move) -> Text {
   match move {
     :go(direction) => direction.name
     :grab => "grab"
     :release => "release"
+    :unhook(count) => "unhook {count}"
   }
 }
 
@@ -109,10 +110,15 @@ pub fn move_name(move: Move) -> Str {
 pub fn announce(event: Event) -> List<Text> {
   require if event is :joined(behind, ahead) { behind.can_join(ahead) }
 
+  made: List<Train> = match event {
+    :joined(behind, ahead) => [behind.joined(ahead)]
+    :unhooked(behind, ahead) => [behind, ahead]
+    :returned(_) | :lost(_) => []
+  }
+
   var lines: List<Text> = ["  {describe(event)}"]
-  if event is :joined(behind, ahead) {
-    whole = behind.joined(ahead)
-    if whole.is_too_long() { lines.push("  {name(whole)} is {too_long}.") }
+  for train in made {
+    if train.is_too_long() { lines.push("  {name(train)} is {too_long}.") }
   }
 
   lines
@@ -122,6 +128,10 @@ pub fn describe(event: Event) -> Text {
   match event {
     :joined(behind, ahead) =>
       "{name(behind)} nests into {name(ahead)}. {takeover(behind.owner(), ahead.owner())}"
+    :unhooked(behind, ahead) => {
+      whose = if behind.owner() == :you { "yours" } else { "the computer's" }
+      "{name(ahead)} is unhooked from {name(behind)}. Both trains are {whose}."
+    }
     :returned(train) => "{name(train)} is returned, and {payee(train.owner())} ${train.worth()}."
     :lost(train) => "Splash! {name(train)} is afloat."
   }
