@@ -15,6 +15,8 @@ const rules = """
               or turn it to either side. Turning takes a move of its own.
     grab      Take hold of the rear cart on your square, if it's stray or yours.
     release   Let go. The train stays yours, and pays if it rolls into the bay.
+    unhook N  Take the front N carts off the train in your hand: `unhook 2` or
+              `u2`. You keep hold of the rest, and both trains are yours.
     pass      End your turn early.
   Also: hint, look, help, quit.
 
@@ -24,7 +26,8 @@ const rules = """
     It's returned when it goes into the bay nose first, facing south.
   - A train swings around its rear cart. 3 carts need 3 by 3 squares to turn.
   - A train of six or more can only be returned if it's built in the bay's
-    column, facing south.
+    column, facing south. Any other is too long, and the way to save it is to
+    unhook some of its carts.
   - After each round, every train that nobody holds rolls one square south.
     If it faces south, it can roll into the back of another and join it.
   - After round {games.last_round} the store closes, and everything rolls to the bottom.

@@ -91,7 +91,7 @@ pub fn prompt(game: Game) -> Text {
     "You're on foot"
   }
 
-  "{hands}. {game.moves_left.with_noun("move", "moves")} left (n e s w g r p, or help):"
+  "{hands}. {game.moves_left.with_noun("move", "moves")} left (n e s w g r uN p, or help):"
 }
 
 // From the rear cart to the nose.
