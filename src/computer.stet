@@ -8,7 +8,8 @@ import ./trains { Player, Train }
 
 pub type Level = easy | hard
 
-const all_moves: List<Move> = [:release, :grab, :go(:south), :go(:east), :go(:west), :go(:north)]
+const usual_moves: List<Move> = [:release, :grab, :go(:south), :go(:east), :go(:west), :go(:north)]
+const all_moves: List<Move> = usual_moves + List.filled_by(grid.height - 1, n => Move.unhook(n + 1))
 
 // How many of its best-looking turns the hard level tests against the rival's replies.
 const shortlist_size = 24
@@ -37,9 +38,14 @@ fn all_plans(game: Game) -> List<Plan> {
   var plans = List<Plan>(), seen = Set.of([game.lot]), queue = Deque<(List<Move>, Game)>()
   queue.push_back(([], game))
   while queue.pop_front() is some((moves, reached)) {
-    for move in all_moves {
+    // Carts are worth more together, so a train is only split if it can't be aimed whole.
+    for move in if needs_unhooking(reached) { all_moves } else { usual_moves } {
       var next = reached
-      _ = next.play(move) catch _ { continue }  // The rules refuse it.
+      event = next.play(move) catch _ { continue }  // The rules refuse it.
+
+      // Otherwise it could rejoin and unhook the same carts every turn, to keep them from rolling.
+      joins_own = event is some(:joined(_, ahead)) and ahead.owner() == game.turn
+      if joins_own and needs_unhooking(next) { continue }
       if seen.add(next.lot) { queue.push_back((moves + [move], next)) }
     }
 
@@ -52,30 +58,58 @@ fn all_plans(game: Game) -> List<Plan> {
   plans
 }
 
+// Whether whoever has the turn holds a train that can't be aimed whole.
+fn needs_unhooking(game: Game) -> Bool {
+  game.lot.find_held(game.turn) is some(index) and not can_be_aimed(game.lot.loose[index], game.lot)
+}
+
 // A guess at what the player will end up with, in cents. It counts the deposits that are paid, the
 // trains that are on their way, and the best one that the player could fetch next.
 fn prospects(lot: Lot, player: Player) -> Int {
-  var cents = 100 * lot.earnings(player), best_errand = 0, is_tied_up = false
+  var cents = 100 * lot.earnings(player), best_errand = 0
   spot = lot.spot_of(player)
   in_hand = lot.find_held(player)
-  busy_for = if in_hand is some(index) { moves_to_aim(lot.loose[index]) + 1 } else { 0 }
+  busy_for = if in_hand is some(index) { haul_from(lot.loose[index], lot).moves + 1 } else { 0 }
 
   for train in lot.loose {
     if train.owner() == player.rival() { continue }
-    if train.is_too_long() or is_hemmed_in(train, lot) {
-      if train.is_held { is_tied_up = true }
-    } else if train.owner() == player and train.is_aimed_at_bay() {
+    if train.owner() == player and train.is_aimed_at_bay() {
       cents += train.worth() * (90 - rows_to_bank(train))
     } else if train.is_held {
-      cents += train.worth() * max(78 - 4 * moves_to_aim(train), 10)
+      haul = haul_from(train, lot)
+      cents += haul.worth * max(78 - 4 * haul.moves, 10)
     } else if not (in_hand is some(index) and is_above(train, lot.loose[index])) {
       // One that's above the train in hand isn't counted, or it would pay to stand and prop it up.
-      best_errand = max(best_errand, errand_value(train, busy_for + distance(spot, train.rear)))
+      best_errand =
+        max(best_errand, errand_value(train, lot, busy_for + distance(spot, train.rear)))
     }
   }
 
-  // Letting go of a train that can't be aimed has to beat holding it, even with nothing to fetch.
-  if is_tied_up { cents - 1 } else { cents + best_errand }
+  cents + best_errand
+}
+
+// What can be aimed at the bay, in dollars, and roughly how many moves that takes.
+type Haul { worth: Int, moves: Int }
+
+// A train that can't be aimed whole counts as its longest rear part that can. The move to unhook
+// counts too, so that splitting such a train always beats holding on to it.
+fn haul_from(train: Train, lot: Lot) -> Haul {
+  if can_be_aimed(train, lot) {
+    return Haul { worth: train.worth(), moves: moves_to_aim(train) }
+  }
+
+  for count in 1..train.size() {
+    (part, _) = train.unhooked(count)
+    if can_be_aimed(part, lot) {
+      return Haul { worth: part.worth(), moves: moves_to_aim(part) + 1 }
+    }
+  }
+
+  panic("a lone cart is never too long or hemmed in")
+}
+
+fn can_be_aimed(train: Train, lot: Lot) -> Bool {
+  not train.is_too_long() and not is_hemmed_in(train, lot)
 }
 
 // Whether the train has to go uphill before it can swing south, and there's a cart above it.
@@ -91,9 +125,10 @@ fn is_above(train: Train, other: Train) -> Bool {
 }
 
 // What it's worth to go and grab a train that's so many moves away, while it rolls.
-fn errand_value(train: Train, moves_away: Int) -> Int {
+fn errand_value(train: Train, lot: Lot, moves_away: Int) -> Int {
   if moves_away / games.moves_per_turn > rows_to_bank(train) { return 0 }
-  train.worth() * max(66 - 3 * (moves_away + moves_to_aim(train)), 1)
+  haul = haul_from(train, lot)
+  haul.worth * max(66 - 3 * (moves_away + haul.moves), 1)
 }
 
 // Roughly how many moves it takes to aim a train at the bay, if no other train is in the way.

@@ -73,18 +73,68 @@ test "unopposed on the first hundred lots, it earns well and loses no train of s
   expect lot.earnings(:computer) >= if seed == 81 { 7 } else { 10 }
 }
 
-test "neither it nor a hint joins two trains into one that's too long to turn into the bay" {
+// Plays to the end while the rival only passes, and returns what the player earns. A position
+// mustn't come back, and no two carts may be unhooked from each other twice.
+fn earnings_alone(start: Game, player: Player, level: Level) -> Int {
+  var game = copy start, seen = Set<Lot>(), partings = Set<(Char, Char)>()
+  while not game.is_over() {
+    if game.turn == player {
+      expect seen.add(game.lot)
+      for move in choose_moves(game, level) {
+        if game.play(move) is some(:unhooked(behind, ahead)) {
+          expect partings.add((behind.carts[behind.size() - 1].letter, ahead.carts[0].letter))
+        }
+      }
+    }
+
+    _ = game.end_turn()
+  }
+
+  game.lot.earnings(player)
+}
+
+test "it splits a train of six and brings it home, and so do the hints" {
   player = each(Player.all)
-  var game = Game.new(lot_of([held(player, "ABC", at(1, 4), :east), stray("DEF", at(4, 4), :east)]))
-  if game.turn != player { _ = game.end_turn() }
-  play_turn(edit game, each(Level.all))
-  expect game.lot.loose.size == 2
+  var game = Game.new(lot_of([held(player, "ABCDEF", at(1, 3), :east)]))
+  while game.round < 3 { _ = game.end_turn() }
+  expect earnings_alone(game, player, each(Level.all)) >= 12
+}
+
+test "it and the hints make a train that's too long, where splitting it another way pays more" {
+  player = each(Player.all)
+  lot = lot_of([held(player, "ABC", at(1, 4), :east), stray("DEF", at(4, 4), :east)])
+  expect earnings_alone(Game.new(lot), player, each(Level.all)) >= 15  // Apart, they pay $12.
+}
+
+test "it goes to fetch a train that's too long" {
+  train = each(stray("ABCDEF", at(1, 0), :east), released(:computer, "ABCDEFG", at(2, 0), :south))
+  expect earnings_alone(Game.new(lot_of([train])), :computer, each(Level.all)) >= 15
+}
+
+test "it saves something of every train that's too long, wherever it holds one" {
+  set_time_limit(120s)
+  (size, facing) = (each(6..=grid.height), each(Direction.all))
+  for rear in rear_squares(size, facing) {
+    lot = lot_of([held(:computer, "ABCDEFGHIJKL"[..size], rear, facing)])
+    expect earnings_alone(Game.new(lot), :computer, :easy) >= 10
+  }
+}
+
+test "while it waits for room to turn, it doesn't keep rejoining what it has unhooked" {
+  lot = lot_of([
+    held(:computer, "ABCDEFGHI", at(7, 0), :south),
+    stray("J", at(5, 0), :south),
+    stray("K", at(3, 1), :north),
+    stray("LMN", at(0, 6), :south),
+  ])
+
+  expect earnings_alone(Game.new(lot), :computer, each(Level.all)) >= 15
 }
 
 type Length = Int where 1 <= it <= 9
 
 // It holds a train, which often has a stray right ahead that it could join. You never move.
-test "it's paid for a train that can be returned, and never holds on to one that can't" (
+test "it's paid for a train that can be returned, and never stands holding one that can't" (
   one: Length,
   other: Length,
   facing: Direction,
@@ -103,13 +153,16 @@ test "it's paid for a train that can be returned, and never holds on to one that
   var game = Game.new(lot_of(loose))
   while not game.is_over() {
     _ = game.end_turn()
+    before = game.lot.loose
     play_turn(edit game, level)
-    if game.lot.find_held(:computer) is some(index) {
+
+    // It may spend a turn grabbing, making or moving one that it has yet to unhook.
+    if game.lot.find_held(:computer) is some(index) and before.has(game.lot.loose[index]) {
       expect can_be_returned(game.lot.loose[index])
     }
   }
 
-  if can_be_returned(train) { expect game.lot.earnings(:computer) >= train.worth() }
+  expect game.lot.earnings(:computer) >= if can_be_returned(train) { train.worth() } else { 10 }
 }
 
 test "it doesn't get stuck near the bank with carts resting on its train" {
@@ -139,14 +192,7 @@ fn crowded_lot(seed: Int) -> Lot {
 }
 
 // If you only pass, a position that comes back will keep coming back until closing time.
-fn expect_no_stall(lot: Lot) {
-  var game = Game.new(lot), seen = Set<Lot>()
-  while not game.is_over() {
-    expect seen.add(game.lot)
-    _ = game.end_turn()
-    play_turn(edit game, :easy)
-  }
-}
+fn expect_no_stall(lot: Lot) { _ = earnings_alone(Game.new(lot), :computer, :easy) }
 
 test "unopposed in a crowded lot, it never stands still or goes in circles" {
   set_time_limit(120s)
