@@ -1,7 +1,7 @@
 # Notes
 
 ## Open questions about the spec
-None.
+- Does "hard still earns more than easy" mean against each other, or against someone who only passes? Only the first was true before unhooking: if you passed on lots 1000 to 1199, hard earned $3,672 and easy $3,863. Both hold now, because hard also looks at its own next turn. That makes hard and the hints stronger in every game. If only the first was meant, that look ahead can go.
 
 ## Rules that must always hold
 1. Every cart is counted exactly once, as loose, returned or lost.
@@ -32,7 +32,7 @@ None.
 - Unhooking is refused on foot, and if either part would have no cart. It's announced like a join, and then each part that's too long gets the warning, the rear part first.
 - N is one or two digits. It's typed as `unhook 2`, `u 2` or `u2`, and printed as `unhook 2`. The word `unhook` or `u` with no such number after it is asked for one, and nothing on its line is played.
 - Only the form `u2` runs together with other letters. Any other word with a `u` is an unknown command, such as `up`, `eu`, `u123` or `unhook2`.
-- The computer and the hints split a train only if it's too long, or hemmed in near the bank, and bring home what they can. They may make such a join on purpose, and don't waste turns unhooking and rejoining the same carts.
+- The computer and the hints split a train only if it's too long, or hemmed in near the bank, and at most once in a turn. They bring home what they can, may make such a join on purpose, and don't waste turns unhooking and rejoining the same carts.
 - If you only pass on lots 1000 to 1199, easy earns at least $3,800 in all, and hard earns more. No reply takes over a second.
 - Pulling a train backward joins nothing, and nor does a train that rolls backward or sideways. It just stops.
 - A train that rests on a held one doesn't roll, and nor does anything that rests on it.

@@ -11,7 +11,7 @@ pub type Level = easy | hard
 const usual_moves: List<Move> = [:release, :grab, :go(:south), :go(:east), :go(:west), :go(:north)]
 const all_moves: List<Move> = usual_moves + List.filled_by(grid.height - 1, n => Move.unhook(n + 1))
 
-// How many of its best-looking turns the hard level tests against the rival's replies.
+// How many of its best-looking turns the hard level looks beyond.
 const shortlist_size = 24
 
 // One way to spend a turn. `after` is the game once that turn has ended.
@@ -23,14 +23,22 @@ pub fn choose_moves(game: Game, level: Level) -> List<Move> {
   plans.sort_by(plan => -plan.outlook)
   best = match level {
     :easy => plans.first()
-    :hard => plans.first_items(shortlist_size).max_by(plan => outlook_after_reply(plan))
+    :hard => plans.first_items(shortlist_size).max_by(plan => later_outlook(plan))
   }
 
   best?.moves else panic("passing is always a plan")
 }
 
-fn outlook_after_reply(plan: Plan) -> Int {
-  -(all_plans(plan.after).map(reply => reply.outlook).max() else panic("passing is always a plan"))
+// Weighs the rival's best reply equally with its own best next turn if the rival passes. Going by
+// the reply alone, it would give up money to guard against attacks that never come.
+fn later_outlook(plan: Plan) -> Int {
+  var left_alone = plan.after
+  _ = left_alone.end_turn()
+  best_outlook(left_alone) - best_outlook(plan.after)
+}
+
+fn best_outlook(game: Game) -> Int {
+  all_plans(game).map(plan => plan.outlook).max() else panic("passing is always a plan")
 }
 
 // Searches breadth first, so each position that can be reached gets one of its shortest routes.
@@ -38,8 +46,10 @@ fn all_plans(game: Game) -> List<Plan> {
   var plans = List<Plan>(), seen = Set.of([game.lot]), queue = Deque<(List<Move>, Game)>()
   queue.push_back(([], game))
   while queue.pop_front() is some((moves, reached)) {
-    // Carts are worth more together, so a train is only split if it can't be aimed whole.
-    for move in if needs_unhooking(reached) { all_moves } else { usual_moves } {
+    // Carts are worth more together, so a train is only split if it can't be aimed whole. Trying
+    // that more than once in a turn would make a reply too slow, with ten or more carts in hand.
+    may_unhook = needs_unhooking(reached) and not moves.any(move => move is :unhook(_))
+    for move in if may_unhook { all_moves } else { usual_moves } {
       var next = reached
       event = next.play(move) catch _ { continue }  // The rules refuse it.
 

@@ -73,6 +73,14 @@ test "unopposed on the first hundred lots, it earns well and loses no train of s
   expect lot.earnings(:computer) >= if seed == 81 { 7 } else { 10 }
 }
 
+// slow/passing.py compares the levels on all two hundred lots.
+test "unopposed from lot 1000 on, easy earns $3,800 on two hundred lots, and hard does better" {
+  set_time_limit(240s)
+  easy = List.filled_by(200, n => earnings_alone(games.deal(1000 + n), :computer, :easy))
+  hard = List.filled_by(10, n => earnings_alone(games.deal(1000 + n), :computer, :hard))
+  expect easy.sum() >= 3800 and hard.sum() > easy[..10].sum()
+}
+
 // Plays to the end while the rival only passes, and returns what the player earns. A position
 // mustn't come back, and no two carts may be unhooked from each other twice.
 fn earnings_alone(start: Game, player: Player, level: Level) -> Int {
@@ -208,7 +216,7 @@ test "it doesn't hold its train still just to prop up another that it never fetc
 }
 
 test "the hard level outearns the easy one, from either seat" {
-  set_time_limit(120s)
+  set_time_limit(240s)
   hard_seat = each(Player.all)
   var lead = 0
   for seed in 0..30 {  // One capture swings a game, so a few games would show little.

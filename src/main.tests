@@ -12,17 +12,17 @@ test "a seed gives the same game each time" with scenarios {
   })
 }
 
-// The two levels open differently on lot 3.
+// The two levels open differently on lot 2.
 test "the seed chooses the lot, and the level chooses how the computer plays" with scenarios {
   (arguments, level, opening) = each(
-    ("--seed 3", "easy", "south south west grab west"),
-    ("--seed 3 --level easy", "easy", "south south west grab west"),
-    ("--seed 3 --level hard", "hard", "south west west grab north"),
+    ("--seed 2", "easy", "south south west west grab"),
+    ("--seed 2 --level easy", "easy", "south south west west grab"),
+    ("--seed 2 --level hard", "hard", "south west grab west west"),
   )
 
   with_tool(() => {
     lines = run_command(arguments, input: "pass\n").stdout.lines().map(line => "{line}")
-    expect lines[0] == "CARTS BOUND FOR THE RIVER (lot 3, {level})"
+    expect lines[0] == "CARTS BOUND FOR THE RIVER (lot 2, {level})"
     expect lines.has("The computer plays: {opening}")
   })
 }

@@ -7,6 +7,7 @@ import os
 import re
 import signal
 import subprocess
+import time
 
 signal.alarm(120)  # A prompt that never arrives fails the test.
 
@@ -23,9 +24,12 @@ def read_reply(game):
 
 
 def ask(game, line):
+    asked_at = time.monotonic()
     game.stdin.write(line + "\n")
     game.stdin.flush()
-    return read_reply(game)
+    reply = read_reply(game)
+    assert time.monotonic() - asked_at < 1, f"the reply to {line!r} took over a second"
+    return reply
 
 
 def play(arguments):
