@@ -40,10 +40,9 @@ pub type Lot {
     (not train.is_held_by(:you) or train.rear == @attendants.you)
       and (not train.is_held_by(:computer) or train.rear == @attendants.computer)
   }
-  // Carts keep their order, even in a method that's added later.
-  claim every method {
-    rules.keeps_order(old self, self) and @letters == old @letters
-  }
+  claim every method { @letters == old @letters }
+  // Carts keep their order, even in a method that's added later. `play` says where they may part.
+  claim every method except [play, unhook] { rules.keeps_order(old self, self) }
 
 // Nobody holds two trains, since their rear carts would be on the same square.
 pub proof fn holds_one_at_most(lot: Lot, player: Player, one: Int, other: Int) {
@@ -179,9 +178,28 @@ pub fn Lot.play(edit self, player: Player, move: Move) -> Event? {
     @returned == old @returned
   }
 
-  // No move returns a train that's too long, or makes it one that isn't.
+  // Nested carts part only where the mover unhooks the train that they hold.
+  claim every behind: Char {
+    every ahead: Char {
+      if rules.is_nested(old self, behind, ahead) {
+        rules.is_nested(self, behind, ahead)
+          or (move is :unhook(count) and rules.is_cut(old self, player, count, behind, ahead))
+      }
+    }
+  }
+
+  // Unhooking changes no score, and leaves each cart on its square and facing the same way.
+  claim if move is :unhook(_) {
+    @returned == old @returned and every train in old @loose {
+      every place in 0..train.carts.size { rules.is_in_place(train, place, @loose) }
+    }
+  }
+
+  // No move returns a train that's too long, and only unhooking it makes it one that isn't.
   claim every train in old @loose {
-    if train.is_too_long() { rules.is_still_too_long(train, @loose) }
+    if train.is_too_long() and not (move is :unhook(_) and train.is_held_by(player)) {
+      rules.is_still_too_long(train, @loose)
+    }
   }
 
   // No move shifts the rival.

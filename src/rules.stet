@@ -300,11 +300,32 @@ pub spec fn is_nested(lot: Lot, behind: Char, ahead: Char) -> Bool {
     or any train in lot.lost { train.has_nested(behind, ahead) }
 }
 
-// Carts that are nested never part or change places.
+// Whether no nested carts have parted or changed places.
 pub spec fn keeps_order(was: Lot, now: Lot) -> Bool {
   every behind: Char {
     every ahead: Char {
       if is_nested(was, behind, ahead) { is_nested(now, behind, ahead) }
+    }
+  }
+}
+
+// Whether the player holds both carts, and `ahead` is the rearmost of the front `count` carts.
+pub spec fn is_cut(lot: Lot, player: Player, count: Int, behind: Char, ahead: Char) -> Bool {
+  any train in lot.loose {
+    train.is_held_by(player)
+      and 0 < count < train.carts.size
+      and train.carts[train.carts.size - count - 1].letter == behind
+      and train.carts[train.carts.size - count].letter == ahead
+  }
+}
+
+// Whether one of the train's carts is in one of these trains, on the square where it was.
+pub spec fn is_in_place(train: Train, place: Int, now: [Train]) -> Bool {
+  any part in now {
+    any index in 0..part.carts.size {
+      part.carts[index].letter == train.carts.get(place)?.letter
+        and part.facing == train.facing
+        and part.rear.is_from(train.rear, train.facing, place - index)
     }
   }
 }
