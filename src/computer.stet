@@ -1,4 +1,4 @@
-// The computer tries every way to spend its turn, and keeps the one that leaves it best placed.
+// The computer tries the ways to spend its turn, and keeps the one that leaves it best placed.
 // It moves only through the game's own rules, so rear attacks and releases need no special cases.
 
 import ./games { Game }

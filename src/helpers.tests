@@ -32,7 +32,7 @@ pub fn lot_of(loose: [Train]) -> Lot {
   Lot.new(loose, Attendants { you, computer })
 }
 
-// Whether any moves at all would return a held train, with no other cart in the lot.
+// Whether any moves would return a held train without unhooking it, with no other cart in the lot.
 pub fn can_be_returned(train: Train) -> Bool {
   owner = train.owner() else panic("a held train has an owner")
   var seen = Set<Lot>(), waiting: List<Lot> = [lot_of([train])]
