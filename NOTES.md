@@ -1,14 +1,14 @@
 # Notes
 
 ## Open questions about the spec
-- Does "hard still earns more than easy" mean against each other, or against someone who only passes? Only the first was true before unhooking: if you passed on lots 1000 to 1199, hard earned $3,672 and easy $3,863. Both hold now, because hard also looks at its own next turn. That makes hard and the hints stronger in every game. If only the first was meant, that look ahead can go.
+- Should a train that's too long be wheeled in at closing time? The ticket has any held train returned, wherever it stands and whichever way it faces. But it doesn't mention length, or rule 14, which says that such a train is never returned. So rule 14 is kept: a held train that's too long rolls into the river and pays nothing, and the opening rules say so. If it should pay, rule 14 needs an exception, and so do the opening rules on long trains and the prompt, which gives such a train no worth.
 
 ## Rules that must always hold
 1. Every cart is counted exactly once, as loose, returned or lost.
 2. Carts join only when one goes nose first into the back of another that faces the same way, and they keep their order.
 3. Only the owner of a train's rear cart can move it, and only that owner is paid for it.
 4. No two carts share a square, and a train turns only where it has room.
-5. After each round, every unattended train rolls downhill unless something is in its way. A held train stays put.
+5. After each round, every unattended train rolls downhill unless something is in its way. A held train stays put, until closing time.
 6. A move that's refused changes nothing, and the computer plays by the same rules as I do.
 7. The game always ends, and it ends just when every cart is returned or afloat.
 8. An attendant holds one train at most, and stands on its rear cart.
@@ -18,6 +18,8 @@
 12. Unhooking moves no cart and changes no score. The rear part followed by the front part is the old train, in order, and both belong to whoever unhooked.
 13. Nested carts part only when the attendant who holds them unhooks, and only at that place.
 14. A train that's too long is never returned unless it's first unhooked.
+15. Closing time treats both attendants alike.
+16. A train that's wheeled in is counted once and paid once, to the attendant who held it.
 
 ## Other rules that a player would notice
 - The lot is 9 squares wide and 12 deep, with the bay below its middle column. Sixteen carts start in the top seven rows, facing any way.
@@ -33,7 +35,7 @@
 - N is one or two digits. It's typed as `unhook 2`, `u 2` or `u2`, and printed as `unhook 2`. The word `unhook` or `u` with no such number after it is asked for one, and nothing on its line is played.
 - Only the form `u2` runs together with other letters. Any other word with a `u` is an unknown command, such as `up`, `eu`, `u123` or `unhook2`.
 - The computer and the hints split a train only if it's too long, or hemmed in near the bank, and at most once in a turn. They bring home what they can, may make such a join on purpose, and don't waste turns unhooking and rejoining the same carts.
-- If you only pass on lots 1000 to 1199, easy earns at least $3,800 in all, and hard earns more. No reply takes over a second.
+- Hard earns more than easy, both when they play each other and when you only pass. If you only pass on lots 1000 to 1199, easy earns at least $3,800 in all. No reply takes over a second.
 - Pulling a train backward joins nothing, and nor does a train that rolls backward or sideways. It just stops.
 - A train that rests on a held one doesn't roll, and nor does anything that rests on it.
 - A train goes over the bank all in one piece. It's lost unless it faces south in the bay's column. Nobody can push or pull one into the river.
@@ -41,6 +43,8 @@
 - A word made only of move letters, such as `new`, is read as moves.
 - If any move on a line is refused, the whole line is taken back, and prints no joins or warnings. Moves after the one that ends the game are ignored.
 - A turn ends by itself after its fifth move. An empty line shows the lot again.
-- The store closes after round 16. Both attendants let go, and what's left rolls into the bay or the river.
+- The store closes once the computer's turn in round 16 is over. A train that an attendant then holds is *wheeled in*, unless it's too long: it's returned for its usual worth, wherever it stands, whichever way it faces and whatever is in its way. The attendant stays on the same square. A released train gets no such help.
+- Right after the closing line, your train is announced and then the computer's, each like any other return. Then all that's left rolls into the bay or the river, including a held train that's too long. Nothing joins at closing time.
+- In round 16, the computer and the hints go by what closing time will pay.
 - However a game ends, its last picture has the number of the round in which it ended. A roll belongs to the round that it follows.
 - Equal money is a tie. Quitting, or the end of the input, leaves the game unfinished and exits with 0.
