@@ -47,7 +47,7 @@ spec fn after_roll(lot: Lot) -> (Lot, List<Event>) {
 
 spec fn after_closing(lot: Lot) -> (Lot, List<Event>) {
   var after = lot
-  events = after.roll_out()
+  events = after.close()
   (after, events)
 }
 
@@ -108,7 +108,7 @@ pub fn Game.play(edit self, move: Move) -> Event? {
   event
 }
 
-// A round is your turn and then the computer's. Returns what the slope did, if the round ended.
+// A round is your turn and then the computer's. Returns what the slope or closing time did.
 pub fn Game.end_turn(edit self) -> List<Event> {
   claim terminates
   claim never panics
@@ -136,7 +136,7 @@ pub fn Game.end_turn(edit self) -> List<Event> {
   @turn = @turn.rival()
   @moves_left = moves_per_turn
   if @turn == :computer { return [] }
-  if @round == last_round { return @lot.roll_out() }
+  if @round == last_round { return @lot.close() }
   events = @lot.roll()
   if not @is_over() { @round += 1 }
   events

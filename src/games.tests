@@ -23,7 +23,7 @@ test "the carts roll once both attendants have had a turn" {
   expect game.turn == :you and game.round == 2 and game.lot.loose[0].rear == at(4, 5)
 }
 
-test "at closing time, held trains roll into the bay or the river" {
+test "held trains are wheeled in at closing time, and no sooner" {
   var game =
     Game.new(lot_of([held(:you, "AB", at(4, 0), :south), held(:computer, "CDE", at(5, 0), :south)]))
   for _ in 0..2 * last_round {
@@ -31,6 +31,10 @@ test "at closing time, held trains roll into the bay or the river" {
     _ = game.end_turn()
   }
 
-  expect game.is_over() and game.leader() == :you
-  expect game.lot.earnings(:you) == 3 and game.lot.lost.map(train => train.size()) == [3]
+  expect game.is_over() and game.leader() == :computer
+  expect game.lot.earnings(:you) == 3 and game.lot.earnings(:computer) == 6
+  expect game.lot.lost.is_empty()
 }
+
+// Other modules' tests can't set the round themselves.
+pub fn in_last_round(lot: Lot) -> Game { Game { lot, round: last_round } }

@@ -319,9 +319,26 @@ pub fn Lot.roll(edit self) -> List<Event> {
   events
 }
 
+// The attendants wheel in the trains that they hold, and then the rest roll.
+pub fn Lot.close(edit self) -> List<Event> {
+  yours = @wheel_in(:you)
+  theirs = @wheel_in(:computer)
+  yours + theirs + @roll_out()
+}
+
+// Returns the player's train from wherever it stands. One that's too long is never returned, so
+// it's left to roll.
+fn Lot.wheel_in(edit self, player: Player) -> List<Event> {
+  index = @find_held(player) else return []
+  if @loose[index].is_too_long() { return [] }
+  train = @loose.remove(index).released()
+  @returned.push(train)
+  [:returned(train)]
+}
+
 // The attendants let go, and everything rolls over the bank. Trains that all roll at once never
 // meet, so each one's fate is settled by where it stands.
-pub fn Lot.roll_out(edit self) -> List<Event> {
+fn Lot.roll_out(edit self) -> List<Event> {
   claim terminates
   claim @loose.is_empty()
   claim result.size == (old @loose).size

@@ -61,6 +61,10 @@ fn Model.go_over_bank(edit self, line: Line) {
     return
   }
 
+  @take_back(line)
+}
+
+fn Model.take_back(edit self, line: Line) {
   @returned.add(line.letters)
   owner = line.owner else return
   for dollars in 1..=line.letters.size { @dollars.get_or_insert(owner, 0) += dollars }
@@ -165,6 +169,15 @@ fn Model.roll(edit self) {
 }
 
 fn Model.close(edit self) {
+  for line in replace(edit @lines, []) {
+    is_in_lane = line.facing == down and line.squares[0].0 == 4
+    if line.is_held and (line.letters.size < 6 or is_in_lane) {
+      @take_back(line)
+    } else {
+      @lines.push(line)
+    }
+  }
+
   for edit line in @lines { line.is_held = false }
   while not @lines.is_empty() { @roll() }
 }

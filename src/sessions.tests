@@ -37,8 +37,9 @@ test "closing time is announced, and ends the game" {
   var session = session_with([held(:you, "A", at(0, 0), :north)])
   for _ in 1..games.last_round { _ = session.respond("pass") }
   lines = session.respond("pass")
-  expect lines[2..4] == ["The store closes, and everything rolls.", "  Splash! A is afloat."]
-  expect lines.last() == "It's a tie, at $0 each." and session.is_over()
+  expect lines[2..4]
+    == ["The store closes, and everything rolls.", "  A is returned, and you collect $1."]
+  expect lines.last() == "You win, $1 to $0!" and session.is_over()
 }
 
 test "the opening rules and the help say how a long train can be returned" {
@@ -394,4 +395,78 @@ test "each part is paid by its own length" {
   reply = session.respond("ss")
   expect news_in(reply) == ["  A-B is returned, and you collect $3."]
   expect reply.last() == "You win, $4 to $0!"
+}
+
+// What's announced between the closing line and the last picture.
+fn closing_news(reply: [Text]) -> List<Text> {
+  news = news_in(reply)
+  closing = news.find("The store closes, and everything rolls.") else panic("the store is open")
+  copy news[closing + 1..]
+}
+
+test "you wheel in the train that you hold at closing time, even if you had let go of it before" {
+  reply = last_reply(3, "ngwp " + "p ".repeat(13) + each("p p", "rp sgp"))
+  expect closing_news(reply) == ["  P-J is returned, and you collect $3."]
+  expect reply.has("Round 16 of 16.  You $3, computer $22.  Carts: 0 loose, 12 returned, 4 lost.")
+  expect reply.last() == "The computer wins, $22 to $3."
+}
+
+test "you stay on your square as your train is wheeled in" {
+  expect row_in(last_reply(3, "ngwp " + "p ".repeat(15)), 3).starts_with("|   .     .     @     .")
+}
+
+test "a train that you release in the last round rolls into the river" {
+  reply = last_reply(3, "ngwp " + "p ".repeat(14) + "rp")
+  expect closing_news(reply) == ["  Splash! P-J is afloat."]
+  expect reply.last() == "The computer wins, $22 to $0."
+}
+
+fn last_round_with(loose: [Train], level: Level = :easy) -> Session {
+  Session.new(games.in_last_round(lot_of(loose)), level)
+}
+
+test "your train is announced first, then the computer's, and then what rolls" {
+  var session = last_round_with([
+    stray("F", at(8, 11), :east),
+    held(:computer, "CDE", at(7, 1), :west),
+    held(:you, "AB", at(0, 5), :north),
+  ])
+
+  reply = session.respond("p")
+  expect closing_news(reply) == [
+    "  A-B is returned, and you collect $3.",
+    "  C-D-E is returned, and the computer collects $6.",
+    "  Splash! F is afloat.",
+  ]
+  expect reply.last() == "The computer wins, $6 to $3."
+}
+
+test "a stray right behind your train doesn't join it at closing time" {
+  var session = last_round_with([stray("C", at(4, 3), :south), held(:you, "AB", at(4, 4), :south)])
+  reply = session.respond("p")
+  expect closing_news(reply)
+    == ["  A-B is returned, and you collect $3.", "  C is returned, and nobody collects its $1."]
+  expect reply.last() == "You win, $3 to $0!"
+}
+
+test "the computer captures your train in the last round, and wheels it in" {
+  var session = last_round_with(
+    [held(:you, "AB", at(1, 3), :east), held(:computer, "C", at(0, 3), :east)],
+    each(Level.all),
+  )
+
+  reply = session.respond("p")
+  expect closing_news(reply) == ["  C-A-B is returned, and the computer collects $6."]
+  expect reply.last() == "The computer wins, $6 to $0."
+}
+
+test "a train that's too long isn't wheeled in, unless you first unhook it" {
+  (line, news, verdict) = each(
+    ("p", "  Splash! A-B-C-D-E-F is afloat.", "It's a tie, at $0 each."),
+    ("u1p", "  A-B-C-D-E is returned, and you collect $15.", "You win, $15 to $0!"),
+  )
+
+  var session = last_round_with([held(:you, "ABCDEF", at(0, 8), :east)])
+  reply = session.respond(line)
+  expect closing_news(reply)[0] == news and reply.last() == verdict
 }
