@@ -45,6 +45,7 @@ fn best_outlook(game: Game) -> Int {
 fn all_plans(game: Game) -> List<Plan> {
   var plans = List<Plan>(), seen = Set.of([game.lot]), queue = Deque<(List<Move>, Game)>()
   queue.push_back(([], game))
+  is_last_round = game.round == games.last_round
   while queue.pop_front() is some((moves, reached)) {
     // Carts are worth more together, so a train is only split if it can't be aimed whole. Trying
     // that more than once in a turn would make a reply too slow, with ten or more carts in hand.
@@ -55,13 +56,18 @@ fn all_plans(game: Game) -> List<Plan> {
 
       // Otherwise it could rejoin and unhook the same carts every turn, to keep them from rolling.
       joins_own = event is some(:joined(_, ahead)) and ahead.owner() == game.turn
-      if joins_own and needs_unhooking(next) { continue }
+      if joins_own and needs_unhooking(next) and not is_last_round { continue }
       if seen.add(next.lot) { queue.push_back((moves + [move], next)) }
     }
 
     var after = reached
     _ = after.end_turn()
-    outlook = prospects(after.lot, game.turn) - prospects(after.lot, game.turn.rival())
+    outlook = if is_last_round {
+      lead_at_closing(after.lot, game.turn)
+    } else {
+      lead(after.lot, game.turn)
+    }
+
     plans.push(Plan { moves, after, outlook })
   }
 
@@ -71,6 +77,17 @@ fn all_plans(game: Game) -> List<Plan> {
 // Whether whoever has the turn holds a train that can't be aimed whole.
 fn needs_unhooking(game: Game) -> Bool {
   game.lot.find_held(game.turn) is some(index) and not can_be_aimed(game.lot.loose[index], game.lot)
+}
+
+// How far ahead of the rival the player seems to be, in cents.
+fn lead(lot: Lot, player: Player) -> Int { prospects(lot, player) - prospects(lot, player.rival()) }
+
+// After the player's last turn there's no time to aim or fetch a train, so only what closing time
+// pays counts, even if the rival has yet to move.
+fn lead_at_closing(lot: Lot, player: Player) -> Int {
+  var closed = lot
+  _ = closed.close()
+  lead(closed, player)
 }
 
 // A guess at what the player will end up with, in cents. It counts the deposits that are paid, the

@@ -230,3 +230,64 @@ test "the hard level outearns the easy one, from either seat" {
 
   expect lead > 0
 }
+
+// The last round, at the start of the player's turn.
+fn last_turn(lot: Lot, player: Player) -> Game {
+  var game = games.in_last_round(lot)
+  if player == :computer { _ = game.end_turn() }
+  game
+}
+
+test "in the last round, it and the hints join their own trains, even if they're then hemmed in" {
+  player = each(Player.all)
+  lot = lot_of([
+    held(player, "AB", at(0, 11), :east),
+    released(player, "CD", at(2, 11), :east),
+    stray("E", at(1, 2), :north),
+  ])
+
+  expect earnings_alone(last_turn(lot, player), player, each(Level.all)) == 10
+}
+
+test "in the last round, it and the hints unhook a train that's too long, and wheel in five" {
+  player = each(Player.all)
+  loose: List<Train> = each(
+    [held(player, "ABCDEFGH", at(0, 11), :east)],
+    [held(player, "ABC", at(0, 11), :east), released(player, "DEF", at(3, 11), :east)],
+  )
+
+  expect earnings_alone(last_turn(lot_of(loose), player), player, each(Level.all)) == 15
+}
+
+// How far ahead the player ends up if nobody makes another move in the last round.
+fn final_lead(game: Game, player: Player) -> Int {
+  var ended = copy game
+  while not ended.is_over() { _ = ended.end_turn() }
+  ended.lot.earnings(player) - ended.lot.earnings(player.rival())
+}
+
+// Tries every way to spend the rest of the turn without unhooking.
+fn best_final_lead(game: Game) -> Int {
+  var best = final_lead(game, game.turn)
+  for move in [Move.grab, :release, :go(:north), :go(:east), :go(:south), :go(:west)] {
+    var next = copy game
+    _ = next.play(move) catch _ { continue }
+    best = max(best, best_final_lead(next))
+  }
+
+  best
+}
+
+test "in the last round, no other moves would end the game with a better lead" {
+  set_time_limit(120s)
+  (player, level) = each((Player.computer, Level.easy), (:computer, :hard), (:you, :easy))
+  loose = crowded_lot(each(0..100)).loose.map(train => {
+    letters = train.carts.map(cart => "{cart.letter}").join("")
+    if train.is_held { held(player, letters, train.rear, train.facing) } else { train }
+  })
+
+  var game = last_turn(lot_of(loose), player)
+  best = best_final_lead(game)
+  for move in choose_moves(game, level) { _ = game.play(move) }
+  expect final_lead(game, player) >= best
+}

@@ -470,3 +470,11 @@ test "a train that's too long isn't wheeled in, unless you first unhook it" {
   reply = session.respond(line)
   expect closing_news(reply)[0] == news and reply.last() == verdict
 }
+
+test "in the last round, the hint is to grab a train that can only be wheeled in" {
+  attendants = lots.Attendants { you: at(0, 7), computer: at(8, 11) }
+  lot = lots.Lot.new([stray("AB", at(0, 3), :north)], attendants)
+  var session = Session.new(games.in_last_round(lot), each(Level.all))
+  expect session.respond("hint")[0] == "Try: north north north north grab"
+  expect session.respond("north north north north grab").last() == "You win, $3 to $0!"
+}
