@@ -30,7 +30,9 @@ const rules = """
     unhook some of its carts.
   - After each round, every train that nobody holds rolls one square south.
     If it faces south, it can roll into the back of another and join it.
-  - After round {games.last_round} the store closes, and everything rolls to the bottom.
+  - After round {games.last_round} the store closes. A train that you or the computer still
+    holds is wheeled in from wherever it stands, and pays its usual worth,
+    unless it's too long. Everything else rolls to the bottom.
   """
 
 pub type Session { game: Game, level: Level, has_quit: Bool = false }

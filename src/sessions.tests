@@ -52,6 +52,15 @@ test "the opening rules and the help say how a long train can be returned" {
   expect words.contains("too long, and the way to save it is to unhook some of its carts.")
 }
 
+test "the opening rules and the help say what closing time does with a held train" {
+  var session = session_with([stray("A", at(1, 0), :south)])
+  words = each(session.opening(), session.respond("help"))[0].words().list().join(" ")
+  expect words.contains(
+    "After round 16 the store closes. A train that you or the computer still holds is wheeled in"
+  )
+  expect words.contains("pays its usual worth, unless it's too long. Everything else rolls")
+}
+
 test "any line gets an answer" (typed: List<Text>) {
   var session = session_with([stray("A", at(1, 0), :south)])
   for line in typed {
