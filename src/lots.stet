@@ -321,17 +321,71 @@ pub fn Lot.roll(edit self) -> List<Event> {
 
 // The attendants wheel in the trains that they hold, and then the rest roll.
 pub fn Lot.close(edit self) -> List<Event> {
+  claim terminates
+  claim @loose.is_empty() and @attendants == old @attendants
+  claim result.size == (old @loose).size
+  claim rules.are_closing_exits(rules.closing_order(old @loose), result)
+  claim rules.is_announced(old self, self, result)
+
+  // One rule pays both attendants, and it counts each train once.
+  claim every player: Player {
+    rules.money(self, player)
+      == rules.money(old self, player)
+        + (old @loose).sum(train => rules.pay_at_closing(train, player))
+  }
+
+  // A train that's too long is never returned, and nobody loses any other that's in their hand.
+  claim every train in old @loose {
+    if train.is_too_long() {
+      any event in result { event is :lost(gone) and gone.carts == train.carts }
+    } else if train.is_held {
+      any event in result { event is :returned(gone) and gone.carts == train.carts }
+    }
+  }
+
   yours = @wheel_in(:you)
+  prove rules.wheeled_by(@loose, :computer) == rules.wheeled_by(old @loose, :computer)
   theirs = @wheel_in(:computer)
-  yours + theirs + @roll_out()
+  prove @loose == (old @loose).filter(train => not rules.is_wheeled_in(train)) by {
+    rules.both_wheel_in(old @loose)
+  }
+
+  prove rules.is_announced(old self, self, yours + theirs)
+  prove every player: Player {
+    @loose.sum(train => rules.pay_at_closing(train, player))
+      == @loose.sum(train => rules.pay_at_bank(train, player))
+  } by {
+    sum_same(
+      @loose,
+      train => rules.pay_at_closing(train, player),
+      train => rules.pay_at_bank(train, player),
+    )
+  }
+
+  events = yours + theirs + @roll_out()
+  proof rules.every_train_leaves(old @loose, events)
+  events
 }
 
 // Returns the player's train from wherever it stands. One that's too long is never returned, so
 // it's left to roll.
 fn Lot.wheel_in(edit self, player: Player) -> List<Event> {
+  claim @attendants == old @attendants
+  claim @loose == (old @loose).filter(train => not rules.is_wheeled_by(train, player))
+  claim rules.are_closing_exits(rules.wheeled_by(old @loose, player), result)
+  claim rules.is_announced(old self, self, result)
+  claim every paid: Player {
+    rules.money(self, paid) + @loose.sum(train => rules.pay_at_closing(train, paid))
+      == rules.money(old self, paid) + (old @loose).sum(train => rules.pay_at_closing(train, paid))
+  }
+
   index = @find_held(player) else return []
   if @loose[index].is_too_long() { return [] }
   train = @loose.remove(index).released()
+  prove every paid: Player {
+    rules.pay(train, paid) == rules.pay_at_closing((old @loose)[index], paid)
+  }
+
   @returned.push(train)
   [:returned(train)]
 }

@@ -1,7 +1,7 @@
-// The rules of a move and of the slope, as the claims in lots.stet state them. None of this is
-// built into the game, and it mustn't be merged with the code that it judges.
+// The rules of a move, of the slope and of closing time, as the claims in lots.stet state them.
+// None of this is built into the game, and it mustn't be merged with the code that it judges.
 
-part proofs/rolling
+part proofs/closing, proofs/rolling
 
 import ./grid { Direction, Patch, Spot }
 import ./lots { Event, Lot, Move }
@@ -206,6 +206,45 @@ pub spec fn is_exit(train: Train, event: Event) -> Bool {
     :lost(gone) => not faces_bay(train) and is_let_go(train, gone)
     :joined(_, _) | :unhooked(_, _) => false
   }
+}
+
+// Whether an attendant holds the train, and it isn't too long.
+pub spec fn is_wheeled_in(train: Train) -> Bool {
+  train.is_held and (train.carts.size < 6 or faces_bay(train))
+}
+
+pub spec fn is_wheeled_by(train: Train, player: Player) -> Bool {
+  is_wheeled_in(train) and train.carts[0].owner == player
+}
+
+// The train that the player wheels in at closing time, if there is one.
+pub spec fn wheeled_by(group: [Train], player: Player) -> [Train] {
+  group.filter(train => is_wheeled_by(train, player))
+}
+
+// The trains in the order that they leave at closing time.
+pub spec fn closing_order(group: [Train]) -> [Train] {
+  wheeled_by(group, :you)
+    + wheeled_by(group, :computer)
+    + group.filter(train => not is_wheeled_in(train))
+}
+
+// Whether the event is what closing time does with this train.
+pub spec fn is_closing_exit(train: Train, event: Event) -> Bool {
+  if is_wheeled_in(train) {
+    event is :returned(gone) and is_let_go(train, gone)
+  } else {
+    is_exit(train, event)
+  }
+}
+
+pub spec fn are_closing_exits(group: [Train], events: [Event]) -> Bool {
+  events.size == group.size
+    and every index, train in group { is_closing_exit(train, events[index]) }
+}
+
+pub spec fn pay_at_closing(train: Train, player: Player) -> Int {
+  if is_wheeled_in(train) { pay(train, player) } else { pay_at_bank(train, player) }
 }
 
 // Whether the train's carts are all in `whole`, in the same order and on the same squares. The
