@@ -15,8 +15,5 @@ pub proof fn every_train_leaves(group: [Train], events: [Event]) {
     any event in events { is_closing_exit(train, event) }
   }
 
-  filter_is(group, train => is_wheeled_by(train, :you))
-  filter_is(group, train => is_wheeled_by(train, :computer))
-  filter_is(group, train => not is_wheeled_in(train))
   prove every train in group { closing_order(group).has(train) }
 }
