@@ -252,10 +252,14 @@ fn is_capture(event: lots.Event?) -> Bool {
     and ahead.owner() != behind.owner()
 }
 
+fn is_saved_by_closing(train: trains.Train) -> Bool {
+  train.is_held and not train.is_aimed_at_bay() and not train.is_too_long()
+}
+
 // Random moves alone would seldom build a train, so the computer plays most of the turns.
 test "whole games agree with the plain rules, for every move that could be tried on the way" {
   set_time_limit(120s)
-  var pushed_captures = 0, rolled_captures = 0, closings = 0, unhookings = 0
+  var pushed_captures = 0, rolled_captures = 0, closings = 0, unhookings = 0, wheelings = 0
   for seed in 0..100 {
     var game = games.deal(seed), model = observe(game), rng = random.new(seed)
     for turn in 1..=32 {
@@ -277,6 +281,10 @@ test "whole games agree with the plain rules, for every move that could be tried
       }
 
       if turn == 32 and not game.is_over() { closings += 1 }
+      if turn == 32 {
+        wheelings += game.lot.loose.count(train => is_saved_by_closing(train))
+      }
+
       events = game.end_turn()
       rolled_captures += events.count(event => is_capture(event))
 
@@ -291,4 +299,5 @@ test "whole games agree with the plain rules, for every move that could be tried
 
   // The games have to reach the rare cases, or they'd show little.
   expect pushed_captures > 0 and rolled_captures > 0 and closings > 0 and unhookings > 0
+  expect wheelings > 0
 }
