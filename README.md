@@ -20,25 +20,27 @@ The game begins by printing its rules. On lot 3, typing `n grab w` walks north t
 - `unhook 2`, or `u2`, takes the front two carts off the train in your hand. Nothing moves: you keep hold of the rear part, and the front part is yours as if you had released it.
 - Trains of 1, 2, 3, 4 and 5 carts pay $1, $3, $6, $10 and $15, and so on, when they enter the bay nose first. A train of three needs 3 by 3 clear squares to turn, and one of four needs 4 by 4. One of six or more has no room to turn in the bay's column, so it can only be returned if it's built there, facing south. Built any other way, it's *too long*, and the game says so after each join or unhooking, and in your prompt. Unhooking is the way to save it.
 - After each round, every train that nobody holds rolls one square toward the river. A train that you've released is still yours, so you can aim it at the bay and go for another, if you dare leave its back open.
-- The game ends when every cart is returned or afloat, and the most money wins. After round 16 the store closes, and whatever is left rolls to the bottom.
+- The game ends when every cart is returned or afloat, and the most money wins. After round 16 the store closes.
+- At closing time, an attendant who still holds a train wheels it in, and collects its usual worth. It doesn't matter where it stands, which way it faces or what's in its way, but one that's too long still has to be unhooked first. What counts is who holds it after the computer's last turn, so guard its back. Whatever is left, including a train that you've released, rolls to the bottom.
 
 ## What's proved
-These hold in every position. src/rules.stet states the rules of a move and of the slope, apart from the code that carries them out.
+These hold in every position. src/rules.stet states the rules of a move, of the slope and of closing time, apart from the code that carries them out.
 - **The carts.** Every cart is counted exactly once, as loose, returned or lost. Loose carts stay inside the lot, and no two share a square. Nested carts part only when the attendant who holds them unhooks, and only at that place.
 - **Joins.** Trains join only nose to back and facing the same way, and the whole train goes to the rear cart's owner.
 - **Unhooking.** It's accepted just when you hold a train and each part would have a cart. It moves no cart and changes no score. The rear part followed by the front part is the old train, in order, and both belong to whoever unhooked, who still holds the rear one.
 - **The attendants.** They stay in the lot. Each holds one train at most, and stands on its rear cart.
 - **Moves.** A move is accepted just when the rules allow it, which includes the room to turn, and does just what they say. It's made for whoever has the turn, and uses up one of their five. One that's refused changes nothing. A move never shifts the rival, and leaves a train alone unless the mover owns its rear cart, grabs it as a stray or joins it from behind.
-- **The slope.** The carts roll after the computer's turn, and at no other time. A held train stays put, and stays held unless another rolls into its back. Every other train rolls one square or over the bank, unless a cart stands right below it. One that's held up joins the train ahead if both face south. Nothing else moves or changes hands.
-- **Money.** A train of n carts pays 1 + 2 + … + n dollars when it enters the bay nose first, and only to its rear cart's owner. Nothing else changes a score, and the leader is whoever has more.
-- **Long trains.** A train is too long just when it has six carts or more, and isn't both facing south and in the bay's column. It's then never returned unless it's first unhooked: after any other move, join or roll, it's still too long or it's in the river.
-- **The end.** The store closes after round 16 and no sooner, and every loose train then goes into the bay or the river. Each turn that ends either finishes the game or brings closing time nearer, and the game is over just when every cart is returned or lost. The next round begins after a roll just when a cart is still loose, so a finished game keeps the number of the round in which it ended. Making a move and ending a turn always finish, without a panic.
+- **The slope.** The carts roll after the computer's turn, and at no other time. In rounds 1 to 15, a held train stays put, and stays held unless another rolls into its back. Every other train rolls one square or over the bank, unless a cart stands right below it. One that's held up joins the train ahead if both face south. Nothing else moves or changes hands.
+- **Money.** A train of n carts pays 1 + 2 + … + n dollars when it enters the bay nose first or is wheeled in, and only to its rear cart's owner. Nothing else changes a score, and the leader is whoever has more.
+- **Long trains.** A train is too long just when it has six carts or more, and isn't both facing south and in the bay's column. It's then never returned unless it's first unhooked: after any other move, join or roll, and after closing time, it's still too long or it's in the river.
+- **Closing time.** The store closes after the computer's turn in round 16, and no sooner. Each held train that isn't too long is then returned, yours first, and pays the attendant who held it, once. One rule pays both attendants, and neither moves. After that, every other train goes into the bay if it faces south in the bay's column, and otherwise into the river. None joins another.
+- **The end.** Each turn that ends either finishes the game or brings closing time nearer, and the game is over just when every cart is returned or lost. The next round begins after a roll just when a cart is still loose, so a finished game keeps the number of the round in which it ended. Making a move and ending a turn always finish, without a panic.
 - **The prompt.** After each line that you type, either the game is over, or it's your turn and you have a move left.
 
 The proofs stop at the game's state and its list of what happened, so they don't cover the words on the screen. They trust what Stet's library says of its own functions. Apart from a move and the end of a turn, they say nothing of a call that panics.
 
 ## What's only tested
-- The computer's choices: that it attacks from the rear, releases trains that will roll home, splits a train that's too long and brings some of it home, and doesn't unhook the same carts twice. Hard earns more than easy, whether they play each other or you only pass, and easy then earns at least $3,800 on lots 1000 to 1199. slow/passing.py compares the levels on all of those lots. It plays by rules of thumb, so it can still misjudge a position. It changes the game only by the proved moves, but its search isn't proved to finish.
+- The computer's choices: that it attacks from the rear, releases trains that will roll home, splits a train that's too long and brings some of it home, and doesn't unhook the same carts twice. It and the hints play round 16 for what closing time pays, and in a hundred crowded lots its last turn is compared with every turn that doesn't unhook. Hard earns more than easy, whether they play each other or you only pass, and easy then earns at least $3,800 on lots 1000 to 1199. slow/passing.py compares the levels on all of those lots. It plays by rules of thumb, so it can still misjudge a position. It changes the game only by the proved moves, but its search isn't proved to finish.
 - The options, reading commands, hints, and taking back a whole line. Ten whole sessions are replayed line by line, to check that your moves and the computer's are made as they're given, and that all that happens is announced.
 - All that's printed, including the scores, the counts, the round's number, the warnings, and who gains or loses a train. A script plays twenty games against the built program, and gives each reply a second.
 - That a train which isn't too long could be returned whole, if it had the lot to itself. Every train that fits in the lot is tried, and its prompt is compared with a search of the game's own moves.
