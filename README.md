@@ -30,14 +30,15 @@ These hold in every position. src/rules.stet states the rules of a move, of the 
 - **Unhooking.** It's accepted just when you hold a train and each part would have a cart. It moves no cart and changes no score. The rear part followed by the front part is the old train, in order, and both belong to whoever unhooked, who still holds the rear one.
 - **The attendants.** They stay in the lot. Each holds one train at most, and stands on its rear cart.
 - **Moves.** A move is accepted just when the rules allow it, which includes the room to turn, and does just what they say. It's made for whoever has the turn, and uses up one of their five. One that's refused changes nothing. A move never shifts the rival, and leaves a train alone unless the mover owns its rear cart, grabs it as a stray or joins it from behind.
-- **The slope.** The carts roll after the computer's turn, and at no other time. In rounds 1 to 15, a held train stays put, and stays held unless another rolls into its back. Every other train rolls one square or over the bank, unless a cart stands right below it. One that's held up joins the train ahead if both face south. Nothing else moves or changes hands.
+- **The slope.** The carts roll after the computer's turn, and at no other time. In rounds 1 to 15, a held train stays put, and stays held unless another rolls into its back. Every other train rolls one square or over the bank, unless it's blocked by a cart right below it that doesn't roll. A blocked train joins the train ahead if both face south. Nothing else moves or changes hands.
 - **Money.** A train of n carts pays 1 + 2 + … + n dollars when it enters the bay nose first or is wheeled in, and only to its rear cart's owner. Nothing else changes a score, and the leader is whoever has more.
-- **Long trains.** A train is too long just when it has six carts or more, and isn't both facing south and in the bay's column. It's then never returned unless it's first unhooked: after any other move, join or roll, and after closing time, it's still too long or it's in the river.
+- **Long trains.** A train is too long just when it has six carts or more, and isn't both facing south and in the bay's column. Only unhooking can save it. Whatever else happens, it stays too long until it's lost in the river, even if it's held at closing time.
 - **Closing time.** The store closes after the computer's turn in round 16, and no sooner. Each held train that isn't too long is then returned, yours first, and pays the attendant who held it, once. One rule pays both attendants, and neither moves. After that, every other train goes into the bay if it faces south in the bay's column, and otherwise into the river. None joins another.
-- **The end.** Each turn that ends either finishes the game or brings closing time nearer, and the game is over just when every cart is returned or lost. The next round begins after a roll just when a cart is still loose, so a finished game keeps the number of the round in which it ended. Making a move and ending a turn always finish, without a panic.
-- **The prompt.** After each line that you type, either the game is over, or it's your turn and you have a move left.
+- **The end.** The game is over just when every cart is returned or lost, and that takes 16 rounds at most. A new round begins only if a cart is still loose, so a finished game keeps the number of the round in which it ended.
+- **No crash in the rules.** Carrying out a move, a roll or closing time never hangs or crashes.
+- **Your turn.** After each line that you type, either the game is over, or it's your turn and you have a move left.
 
-The proofs stop at the game's state and its list of what happened, so they don't cover the words on the screen. They trust what Stet's library says of its own functions. Apart from a move and the end of a turn, they say nothing of a call that panics.
+The proofs cover the game's state and its list of what happened. Reading your line, choosing the computer's moves and hints, and printing the result are only tested, so it isn't proved that the program as a whole never hangs or crashes. The proofs trust what Stet's library says of its own functions.
 
 ## What's only tested
 - The computer's choices: that it attacks from the rear, releases trains that will roll home, splits a train that's too long and brings some of it home, and doesn't unhook the same carts twice. It and the hints play round 16 for what closing time pays, and in a hundred crowded lots its last turn is compared with every turn that doesn't unhook. Hard earns more than easy, whether they play each other or you only pass, and easy then earns at least $3,800 on lots 1000 to 1199. slow/passing.py compares the levels on all of those lots. It plays by rules of thumb, so it can still misjudge a position. It changes the game only by the proved moves, but its search isn't proved to finish.
