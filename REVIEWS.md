@@ -5,7 +5,7 @@ No bug was found. Each quoted command below is one line of input.
 
 ### For the owner to decide
 1. **A held train that's too long isn't wheeled in, which can lose the game.** This is the open question in NOTES.md. On lot 190, easy, type `egwp`, `wsseep`, `ep`, and then `p` thirteen times. You hold J-C-N-F-D-I to the end, and get `Splash! J-C-N-F-D-I is afloat.` and `The computer wins, $11 to $0.` Wheeled in, it would win $21 to $11. Two tickets disagree here. The last says that it doesn't matter where a held train stands or which way it faces, yet those are just what decide whether six carts are too long. The one before says that such a train is never returned unless it's first unhooked. The player is warned by the rules and the prompt, and the hint in round 16, `unhook 1 pass`, wins $15 to $11.
-2. **The hint in round 16 can miss a win.** NOTES.md lets it unhook only a train that's too long or hemmed in, and once in a turn. On lot 2490, hard, type `essgep`, `swep`, `wsep`, `swep`, `p`, `p`, `p`, `wsep`, `p`, `swep`, `sewp`, `eswp`, `sewp`, `eswp` and `sep`. The hint is `release west grab east pass`, which loses $16 to $6, while `eu1nnu1` captures the computer's train and wins $15 to $2. That was the only miss in 884 games that reached round 16. In 500 made-up crowded lots, the hint also missed a defense worth $3 or more in 10. README.md says that it can misjudge.
+2. **The hint in round 16 can miss a win.** NOTES.md lets it unhook only a train that's too long or hemmed in, and once in a turn. On lot 2490, hard, type `essgep`, `swep`, `wsep`, `swep`, `p`, `p`, `p`, `wsep`, `p`, `swep`, `sewp`, `eswp`, `sewp`, `eswp` and `sep`. The hint is `release west grab east pass`, which loses $16 to $6, while `eu1nnu1` captures the computer's train and wins $15 to $2. That was the only miss found in 504 games that reached round 16. In 500 made-up crowded lots, the hint also missed a defense worth $3 or more in 10. README.md says that it can misjudge.
 
 ### What was tried
 - 1,700 whole games against the built program, on both levels, with every picture, prompt, announcement, score and verdict compared with a separate model of the rules. The player followed hints whole or a move at a time, built trains of up to eleven carts, blocked the bay, kept carts loose until closing time, and typed lines that had to be taken back. Nothing differed, and the slowest reply took 0.19 s.
