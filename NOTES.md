@@ -1,7 +1,7 @@
 # Notes
 
 ## Open questions about the spec
-- Should a train that's too long be wheeled in at closing time? The ticket has any held train returned, wherever it stands and whichever way it faces. But it doesn't mention length, or rule 14, which says that such a train is never returned. So rule 14 is kept: a held train that's too long rolls into the river and pays nothing, and the opening rules say so. If it should pay, rule 14 needs an exception, and so do the opening rules on long trains and the prompt, which gives such a train no worth.
+None.
 
 ## Rules that must always hold
 1. Every cart is counted exactly once, as loose, returned or lost.

@@ -480,6 +480,12 @@ test "a train that's too long isn't wheeled in, unless you first unhook it" {
   expect closing_news(reply)[0] == news and reply.last() == verdict
 }
 
+test "a train that's too long is lost, though you've held it since round 3" {
+  reply = last_reply(190, "egwp wsseep ep " + "p ".repeat(13))
+  expect closing_news(reply).has("  Splash! J-C-N-F-D-I is afloat.")
+  expect reply.any(line => line.starts_with("Round 16 of 16.  You $0,"))
+}
+
 test "in the last round, the hint is to grab a train that can only be wheeled in" {
   attendants = lots.Attendants { you: at(0, 7), computer: at(8, 11) }
   lot = lots.Lot.new([stray("AB", at(0, 3), :north)], attendants)
