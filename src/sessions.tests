@@ -493,3 +493,23 @@ test "in the last round, the hint is to grab a train that can only be wheeled in
   expect session.respond("hint")[0] == "Try: north north north north grab"
   expect session.respond("north north north north grab").last() == "You win, $3 to $0!"
 }
+
+// The computer can take your train from behind, once it has unhooked enough of its own to turn.
+const open_to_capture: List<Train> = [
+  held(:you, "ABCD", at(6, 3), :north),
+  held(:computer, "EFG", at(6, 4), :east),
+]
+
+test "in the last round, the computer unhooks a train that isn't too long, to capture yours" {
+  var session = last_round_with(open_to_capture, each(Level.all))
+  expect session.respond("p").last() == "The computer wins, $15 to $0."
+}
+
+test "in the last round, the computer unhooks twice, to capture your train and wheel it in" {
+  var session = last_round_with(
+    [held(:you, "ABCDE", at(5, 4), :south), held(:computer, "FGHI", at(5, 3), :west)],
+    each(Level.all),
+  )
+
+  expect session.respond("p").last() == "The computer wins, $15 to $0."
+}
