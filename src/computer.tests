@@ -291,3 +291,63 @@ test "in the last round, no other moves would end the game with a better lead" {
   for move in choose_moves(game, level) { _ = game.play(move) }
   expect final_lead(game, player) >= best
 }
+
+// No train has more than twelve carts, since it has to fit in the lot.
+const every_move: List<Move> = [:grab, :release, :go(:north), :go(:east), :go(:south), :go(:west)]
+  + List.filled_by(12, count => Move.unhook(count))
+
+// Whether whoever has the turn in the last round can be sure to end the game with at least this
+// lead. It tries every move on the game itself, and takes none of the computer's shortcuts.
+fn can_be_sure_of(game: Game, lead: Int) -> Bool {
+  var passed = copy game
+  _ = passed.end_turn()
+  is_enough = match game.turn {
+    :you => not can_be_sure_of(passed, 1 - lead)
+    :computer => final_lead(passed, :computer) >= lead
+  }
+
+  if is_enough or game.moves_left == 0 { return is_enough }
+  var next = copy game
+  for move in every_move {
+    _ = next.play(move) catch _ { continue }
+    if can_be_sure_of(next, lead) { return true }
+    next = game
+  }
+
+  false
+}
+
+// Up to five trains close together, so that captures are common. The attendants stand on the first
+// two, and usually hold them.
+fn contested_lot(seed: Int) -> Lot {
+  var rng = random.new(seed), loose = List<Train>(), letters = "ABCDEFGHIJKLMNOP"[..]
+  center = at(2 + rng.below(5), 2 + rng.below(8))
+  count = 2 + rng.below(4)
+  while loose.size < count and not letters.is_empty() {
+    size = min(1 + rng.below(if loose.size < 2 { 7 } else { 3 }), letters.size)
+    rear = at(center.column - 2 + rng.below(5), center.row - 2 + rng.below(5))
+    var train = stray(letters[..size], rear, Direction.all[rng.below(Direction.all.size)])
+    if not train.area().is_in_lot() { continue }
+    if loose.any(other => other.area().overlaps(train.area())) { continue }
+    if Player.all.get(loose.size) is some(player) {
+      train = if rng.chance(0.85) {
+        train.grabbed(player)
+      } else {
+        train.grabbed(player).released()
+      }
+    }
+
+    loose.push(train)
+    letters = letters[size..]
+  }
+
+  Lot.new(loose, lots.Attendants { you: loose[0].rear, computer: loose[1].rear })
+}
+
+test "no other last turn would give the computer a bigger lead, on either level" {
+  set_time_limit(120s)
+  start = last_turn(contested_lot(each(0..200)), :computer)
+  var game = copy start
+  play_turn(edit game, each(Level.all))
+  expect not can_be_sure_of(start, final_lead(game, :computer) + 1)
+}
