@@ -20,6 +20,7 @@ None.
 14. A train that's too long is never returned unless it's first unhooked.
 15. Closing time treats both attendants alike.
 16. A train that's wheeled in is counted once and paid once, to the attendant who held it.
+17. No other last turn would have given the computer a bigger lead, on either level.
 
 ## Other rules that a player would notice
 - The lot is 9 squares wide and 12 deep, with the bay below its middle column. Sixteen carts start in the top seven rows, facing any way.
@@ -45,6 +46,6 @@ None.
 - A turn ends by itself after its fifth move. An empty line shows the lot again.
 - The store closes once the computer's turn in round 16 is over. A train that an attendant then holds is *wheeled in*, unless it's too long: it's returned for its usual worth, wherever it stands, whichever way it faces and whatever is in its way. The attendant stays on the same square. A released train gets no such help.
 - Right after the closing line, your train is announced and then the computer's, each like any other return. Then all that's left rolls into the bay or the river, including a held train that's too long. Nothing joins at closing time.
-- In round 16, the computer and the hints go by what closing time will pay.
+- In round 16, each side plays for the biggest *lead*, which is its own money less its rival's once the store has closed. The computer weighs every turn that the rules allow, however it unhooks. Where several are equally good, any will do.
 - However a game ends, its last picture has the number of the round in which it ended. A roll belongs to the round that it follows.
 - Equal money is a tie. Quitting, or the end of the input, leaves the game unfinished and exits with 0.

@@ -1,6 +1,7 @@
 // The computer tries the ways to spend its turn, and keeps the one that leaves it best placed.
 // It moves only through the game's own rules, so rear attacks and releases need no special cases.
 
+import ./endgame
 import ./games { Game }
 import ./grid { Area, Direction, Spot }
 import ./lots { Lot, Move }
@@ -8,8 +9,8 @@ import ./trains { Player, Train }
 
 pub type Level = easy | hard
 
-const usual_moves: List<Move> = [:release, :grab, :go(:south), :go(:east), :go(:west), :go(:north)]
-const all_moves: List<Move> = usual_moves + List.filled_by(grid.height - 1, n => Move.unhook(n + 1))
+const all_moves: List<Move> =
+  lots.usual_moves + List.filled_by(grid.height - 1, n => Move.unhook(n + 1))
 
 // How many of its best-looking turns the hard level looks beyond.
 const shortlist_size = 24
@@ -19,6 +20,10 @@ type Plan { moves: List<Move>, after: Game, outlook: Int }
 
 // Chooses moves for whoever has the turn, which ends after them.
 pub fn choose_moves(game: Game, level: Level) -> List<Move> {
+  if game.round == games.last_round and game.turn == :computer {
+    return endgame.best_turn(game.lot, :computer, game.moves_left).moves
+  }
+
   var plans = all_plans(game)
   plans.sort_by(plan => -plan.outlook)
   best = match level {
@@ -50,7 +55,7 @@ fn all_plans(game: Game) -> List<Plan> {
     // Carts are worth more together, so a train is only split if it can't be aimed whole. Trying
     // that more than once in a turn would make a reply too slow, with ten or more carts in hand.
     may_unhook = needs_unhooking(reached) and not moves.any(move => move is :unhook(_))
-    for move in if may_unhook { all_moves } else { usual_moves } {
+    for move in if may_unhook { all_moves } else { lots.usual_moves } {
       var next = reached
       event = next.play(move) catch _ { continue }  // The rules refuse it.
 
@@ -63,7 +68,7 @@ fn all_plans(game: Game) -> List<Plan> {
     var after = reached
     _ = after.end_turn()
     outlook = if is_last_round {
-      lead_at_closing(after.lot, game.turn)
+      100 * endgame.lead_at_closing(after.lot, game.turn)
     } else {
       lead(after.lot, game.turn)
     }
@@ -81,14 +86,6 @@ fn needs_unhooking(game: Game) -> Bool {
 
 // How far ahead of the rival the player seems to be, in cents.
 fn lead(lot: Lot, player: Player) -> Int { prospects(lot, player) - prospects(lot, player.rival()) }
-
-// After the player's last turn there's no time to aim or fetch a train, so only what closing time
-// pays counts, even if the rival has yet to move.
-fn lead_at_closing(lot: Lot, player: Player) -> Int {
-  var closed = lot
-  _ = closed.close()
-  lead(closed, player)
-}
 
 // A guess at what the player will end up with, in cents. It counts the deposits that are paid, the
 // trains that are on their way, and the best one that the player could fetch next.
