@@ -513,3 +513,43 @@ test "in the last round, the computer unhooks twice, to capture your train and w
 
   expect session.respond("p").last() == "The computer wins, $15 to $0."
 }
+
+// Plays the last round as the hint says, and returns your lead at the end of the game.
+fn lead_by_hint(edit session: Session) -> Int {
+  hint = session.respond("hint")[0]
+  _ = session.respond(hint.trim_prefix("Try: "))
+  expect session.is_over()
+  session.game.lot.earnings(:you) - session.game.lot.earnings(:computer)
+}
+
+test "the last hint on lot 2490 wins by $13" {
+  var session = Session.new(games.deal(2490), :hard)
+  for line in "essgep swep wsep swep p p p wsep p swep sewp eswp sewp eswp sep".words() {
+    _ = session.respond(line)
+  }
+
+  expect lead_by_hint(edit session) == 13
+}
+
+test "the last hint unhooks a train that isn't too long, to capture the computer's" {
+  var session = last_round_with(
+    [held(:you, "ABC", at(3, 4), :south), held(:computer, "DEF", at(2, 6), :west)],
+    each(Level.all),
+  )
+
+  expect lead_by_hint(edit session) == 10
+}
+
+test "the last hint doesn't leave your train where it can be taken from behind" {
+  var session = last_round_with(open_to_capture, each(Level.all))
+  expect lead_by_hint(edit session) == 4
+}
+
+test "the last hint makes sure of a tie, when you each hold eight carts" {
+  var session = last_round_with(
+    [held(:you, "ABCDEFGH", at(0, 3), :east), held(:computer, "IJKLMNOP", at(0, 8), :east)],
+    each(Level.all),
+  )
+
+  expect lead_by_hint(edit session) == 0
+}
