@@ -351,3 +351,31 @@ test "no other last turn would give the computer a bigger lead, on either level"
   play_turn(edit game, each(Level.all))
   expect not can_be_sure_of(start, final_lead(game, :computer) + 1)
 }
+
+// Spends so many of the turn's moves at random.
+fn dawdle(edit game: Game, moves: Int, seed: Int) {
+  var rng = random.new(seed)
+  while game.moves_left > games.moves_per_turn - moves {
+    _ = game.play(every_move[rng.below(every_move.size)]) catch _ { continue }
+  }
+}
+
+// Checks that the hint makes sure of the lead that it gets against the computer, whatever reply is
+// made, and that no other turn makes sure of more.
+fn expect_safest_hint(start: Game) {
+  var game = copy start
+  play_turn(edit game, :hard)
+  before_reply = game
+  play_turn(edit game, :hard)
+  lead = final_lead(game, :you)
+  expect not can_be_sure_of(before_reply, 1 - lead)
+  expect not can_be_sure_of(start, lead + 1)
+}
+
+test "no other last turn would make sure of a bigger lead than the hint, even in mid-turn" {
+  set_time_limit(240s)
+  seed = each(0..100)
+  var game = last_turn(contested_lot(seed), :you)
+  dawdle(edit game, each(0, 1 + seed % 4), seed)
+  expect_safest_hint(game)
+}
