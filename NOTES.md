@@ -21,6 +21,8 @@ None.
 15. Closing time treats both attendants alike.
 16. A train that's wheeled in is counted once and paid once, to the attendant who held it.
 17. No other last turn would have given the computer a bigger lead, on either level.
+18. If I follow the hint in round 16, no other turn could have made sure of a bigger lead.
+19. No reply takes over a second.
 
 ## Other rules that a player would notice
 - The lot is 9 squares wide and 12 deep, with the bay below its middle column. Sixteen carts start in the top seven rows, facing any way.
@@ -35,8 +37,8 @@ None.
 - Unhooking is refused on foot, and if either part would have no cart. It's announced like a join, and then each part that's too long gets the warning, the rear part first.
 - N is one or two digits. It's typed as `unhook 2`, `u 2` or `u2`, and printed as `unhook 2`. The word `unhook` or `u` with no such number after it is asked for one, and nothing on its line is played.
 - Only the form `u2` runs together with other letters. Any other word with a `u` is an unknown command, such as `up`, `eu`, `u123` or `unhook2`.
-- The computer and the hints split a train only if it's too long, or hemmed in near the bank, and at most once in a turn. They bring home what they can, may make such a join on purpose, and don't waste turns unhooking and rejoining the same carts.
-- Hard earns more than easy, both when they play each other and when you only pass. If you only pass on lots 1000 to 1199, easy earns at least $3,800 in all. No reply takes over a second.
+- Before round 16, the computer and the hints split a train only if it's too long, or hemmed in near the bank, and at most once in a turn. They bring home what they can, may make such a join on purpose, and don't waste turns unhooking and rejoining the same carts.
+- Hard earns more than easy, both when they play each other and when you only pass. If you only pass on lots 1000 to 1199, easy earns at least $3,800 in all.
 - Pulling a train backward joins nothing, and nor does a train that rolls backward or sideways. It just stops.
 - A train that rests on a held one doesn't roll, and nor does anything that rests on it.
 - A train goes over the bank all in one piece. It's lost unless it faces south in the bay's column. Nobody can push or pull one into the river.
@@ -46,6 +48,6 @@ None.
 - A turn ends by itself after its fifth move. An empty line shows the lot again.
 - The store closes once the computer's turn in round 16 is over. A train that an attendant then holds is *wheeled in*, unless it's too long: it's returned for its usual worth, wherever it stands, whichever way it faces and whatever is in its way. The attendant stays on the same square. A released train gets no such help.
 - Right after the closing line, your train is announced and then the computer's, each like any other return. Then all that's left rolls into the bay or the river, including a held train that's too long. Nothing joins at closing time.
-- In round 16, each side plays for the biggest *lead*, which is its own money less its rival's once the store has closed. The computer weighs every turn that the rules allow, however it unhooks. Where several are equally good, any will do.
+- In round 16, each side plays for the biggest *lead*, which is its own money less its rival's once the store has closed. The hint goes by the lead that you can be sure of, whatever the computer then does, with the moves that you have left. Every turn that the rules allow counts, however it unhooks. Where several are equally good, any will do.
 - However a game ends, its last picture has the number of the round in which it ended. A roll belongs to the round that it follows.
 - Equal money is a tie. Quitting, or the end of the input, leaves the game unfinished and exits with 0.

@@ -20,9 +20,7 @@ type Plan { moves: List<Move>, after: Game, outlook: Int }
 
 // Chooses moves for whoever has the turn, which ends after them.
 pub fn choose_moves(game: Game, level: Level) -> List<Move> {
-  if game.round == games.last_round and game.turn == :computer {
-    return endgame.best_turn(game.lot, :computer, game.moves_left).moves
-  }
+  if game.round == games.last_round { return endgame.choose_moves(game) }
 
   var plans = all_plans(game)
   plans.sort_by(plan => -plan.outlook)
@@ -50,6 +48,8 @@ fn best_outlook(game: Game) -> Int {
 fn all_plans(game: Game) -> List<Plan> {
   var plans = List<Plan>(), seen = Set.of([game.lot]), queue = Deque<(List<Move>, Game)>()
   queue.push_back(([], game))
+
+  // The last round only comes here as the hard level looks ahead from the one before.
   is_last_round = game.round == games.last_round
   while queue.pop_front() is some((moves, reached)) {
     // Carts are worth more together, so a train is only split if it can't be aimed whole. Trying

@@ -266,32 +266,6 @@ fn final_lead(game: Game, player: Player) -> Int {
   ended.lot.earnings(player) - ended.lot.earnings(player.rival())
 }
 
-// Tries every way to spend the rest of the turn without unhooking.
-fn best_final_lead(game: Game) -> Int {
-  var best = final_lead(game, game.turn)
-  for move in [Move.grab, :release, :go(:north), :go(:east), :go(:south), :go(:west)] {
-    var next = copy game
-    _ = next.play(move) catch _ { continue }
-    best = max(best, best_final_lead(next))
-  }
-
-  best
-}
-
-test "in the last round, no other moves would end the game with a better lead" {
-  set_time_limit(120s)
-  (player, level) = each((Player.computer, Level.easy), (:computer, :hard), (:you, :easy))
-  loose = crowded_lot(each(0..100)).loose.map(train => {
-    letters = train.carts.map(cart => "{cart.letter}").join("")
-    if train.is_held { held(player, letters, train.rear, train.facing) } else { train }
-  })
-
-  var game = last_turn(lot_of(loose), player)
-  best = best_final_lead(game)
-  for move in choose_moves(game, level) { _ = game.play(move) }
-  expect final_lead(game, player) >= best
-}
-
 // No train has more than twelve carts, since it has to fit in the lot.
 const every_move: List<Move> = [:grab, :release, :go(:north), :go(:east), :go(:south), :go(:west)]
   + List.filled_by(12, count => Move.unhook(count))
@@ -344,12 +318,15 @@ fn contested_lot(seed: Int) -> Lot {
   Lot.new(loose, lots.Attendants { you: loose[0].rear, computer: loose[1].rear })
 }
 
+fn expect_best_turn(start: Game, level: Level) {
+  var game = copy start
+  play_turn(edit game, level)
+  expect not can_be_sure_of(start, final_lead(game, :computer) + 1)
+}
+
 test "no other last turn would give the computer a bigger lead, on either level" {
   set_time_limit(120s)
-  start = last_turn(contested_lot(each(0..200)), :computer)
-  var game = copy start
-  play_turn(edit game, each(Level.all))
-  expect not can_be_sure_of(start, final_lead(game, :computer) + 1)
+  expect_best_turn(last_turn(contested_lot(each(0..200)), :computer), each(Level.all))
 }
 
 // Spends so many of the turn's moves at random.
@@ -378,4 +355,16 @@ test "no other last turn would make sure of a bigger lead than the hint, even in
   var game = last_turn(contested_lot(seed), :you)
   dawdle(edit game, each(0, 1 + seed % 4), seed)
   expect_safest_hint(game)
+}
+
+test "in a crowded lot too, no other last turn would end the game with a better lead" {
+  set_time_limit(240s)
+  (player, level) = each((Player.computer, Level.easy), (:computer, :hard), (:you, :hard))
+  loose = crowded_lot(each(0..100)).loose.map(train => {
+    letters = train.carts.map(cart => "{cart.letter}").join("")
+    if train.is_held { held(player, letters, train.rear, train.facing) } else { train }
+  })
+
+  game = last_turn(lot_of(loose), player)
+  if player == :you { expect_safest_hint(game) } else { expect_best_turn(game, level) }
 }

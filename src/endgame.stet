@@ -1,14 +1,53 @@
 // Round 16 is played exactly. Only closing time follows it, so each side plays for the biggest lead
 // once the store has closed, and every turn that the rules allow counts.
 
+import ./games { Game }
 import ./lots { Lot, Move }
 import ./trains { Player, Train }
 
 // A way to spend a turn, and the lead in dollars that the mover comes away with.
-pub data Turn { moves: List<Move>, lead: Int }
+type Turn { moves: List<Move>, lead: Int }
+
+// Chooses moves for whoever has the turn in the last round.
+pub fn choose_moves(game: Game) -> List<Move> {
+  match game.turn {
+    :you => safest_turn(game.lot, game.moves_left).moves
+    :computer => best_turn(game.lot, :computer, game.moves_left).moves
+  }
+}
+
+// Your turn that makes sure of the biggest lead, whatever the computer then does.
+//
+// Searching the computer's replies to each of your turns could take minutes. But a few replies are
+// enough to rule out most turns, so a new one is only searched for when none of the old ones will
+// do.
+fn safest_turn(lot: Lot, moves_left: Size) -> Turn {
+  var replies: List<Turn> = [best_turn(lot, :computer, games.moves_per_turn)]
+  var safest = Turn { moves: [], lead: -replies[0].lead }
+
+  // The most promising turns come first, so that the rest have more to beat.
+  var turns = all_turns(lot, :you, moves_left)
+  turns.sort_by(turn => (-turn.lead, turn.moves.size))
+  for turn in turns {
+    if turn.lead <= safest.lead { continue }  // The computer would only have to pass.
+    reached = replay(lot, :you, turn.moves) else panic("the turn was found by playing it")
+    if replies.any(reply => holds_you_to(reached, reply.moves, safest.lead)) { continue }
+
+    reply = best_turn(reached, :computer, games.moves_per_turn)
+    if -reply.lead > safest.lead { safest = Turn { moves: turn.moves, lead: -reply.lead } }
+    replies.push(reply)
+  }
+
+  safest
+}
+
+// Whether the computer may make this reply, and it would leave you with no more than that lead.
+fn holds_you_to(lot: Lot, reply: [Move], lead: Int) -> Bool {
+  replay(lot, :computer, reply) is some(end) and lead_at_closing(end, :you) <= lead
+}
 
 // The best turn for a player who moves last. Of equally good ones, it's one of the shortest.
-pub fn best_turn(lot: Lot, player: Player, moves_left: Size) -> Turn {
+fn best_turn(lot: Lot, player: Player, moves_left: Size) -> Turn {
   all_turns(lot, player, moves_left).max_by(turn => (turn.lead, -turn.moves.size))
     else panic("passing is always a turn")
 }
@@ -29,6 +68,16 @@ fn all_turns(lot: Lot, player: Player, moves_left: Size) -> List<Turn> {
 fn moves_to_try(lot: Lot, player: Player) -> List<Move> {
   index = lot.find_held(player) else return lots.usual_moves
   lots.usual_moves + List.filled_by(lot.loose[index].size() - 1, n => Move.unhook(n + 1))
+}
+
+// Returns none if the rules refuse one of the moves.
+fn replay(lot: Lot, player: Player, moves: [Move]) -> Lot? {
+  var after = lot
+  for move in moves {
+    _ = after.play(player, move) catch _ { return none }
+  }
+
+  after
 }
 
 // Returns none if the rules refuse the move.

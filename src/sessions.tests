@@ -540,6 +540,14 @@ test "the last hint unhooks a train that isn't too long, to capture the computer
   expect lead_by_hint(edit session) == 10
 }
 
+test "a hint in the middle of the last turn makes do with the moves that are left" {
+  (line, lead) = each(("ss", 10), ("ssu2w", 10), ("rg", 0))
+  var session =
+    last_round_with([held(:you, "ABC", at(3, 4), :south), held(:computer, "DEF", at(2, 6), :west)])
+  _ = session.respond(line)
+  expect lead_by_hint(edit session) == lead
+}
+
 test "the last hint doesn't leave your train where it can be taken from behind" {
   var session = last_round_with(open_to_capture, each(Level.all))
   expect lead_by_hint(edit session) == 4
