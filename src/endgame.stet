@@ -3,13 +3,45 @@
 
 import ./games { Game }
 import ./lots { Lot, Move }
+import ./rules
 import ./trains { Player, Train }
 
 // A way to spend a turn, and the lead in dollars that the mover comes away with.
 type Turn { moves: List<Move>, lead: Int }
 
+// Returns none if the rules refuse one of the moves.
+spec fn after_turn(lot: Lot, player: Player, moves: [Move]) -> Lot? {
+  move = moves.first() else return lot
+  after_turn(try after_move(lot, player, move), player, moves[1..])
+}
+
+// The player's money once the store has closed, as Lot.close is proved to leave it.
+spec fn final_money(lot: Lot, player: Player) -> Int {
+  rules.money(lot, player) + lot.loose.sum(train => rules.pay_at_closing(train, player))
+}
+
+spec fn final_lead(lot: Lot, player: Player) -> Int {
+  opaque
+  final_money(lot, player) - final_money(lot, player.rival())
+}
+
+// The player's lead if the store closes after these moves, or none if they aren't allowed.
+spec fn outcome(lot: Lot, player: Player, moves_left: Int, moves: [Move]) -> Int? {
+  if moves.size > moves_left { return none }
+  final_lead(try after_turn(lot, player, moves), player)
+}
+
+// Whether these moves are allowed, and no others would give the player a bigger lead.
+pub spec fn is_best_turn(lot: Lot, player: Player, moves_left: Int, moves: [Move]) -> Bool {
+  outcome(lot, player, moves_left, moves) is some(best) and every other: List<Move> {
+    if outcome(lot, player, moves_left, other) is some(lead) { lead <= best }
+  }
+}
+
 // Chooses moves for whoever has the turn in the last round.
 pub fn choose_moves(game: Game) -> List<Move> {
+  claim if game.turn == :computer { is_best_turn(game.lot, :computer, game.moves_left, result) }
+
   match game.turn {
     :you => safest_turn(game.lot, game.moves_left).moves
     :computer => best_turn(game.lot, :computer, game.moves_left).moves
@@ -48,26 +80,79 @@ fn holds_you_to(lot: Lot, reply: [Move], lead: Int) -> Bool {
 
 // The best turn for a player who moves last. Of equally good ones, it's one of the shortest.
 fn best_turn(lot: Lot, player: Player, moves_left: Size) -> Turn {
+  claim is_best_turn(lot, player, moves_left, result.moves)
+  claim outcome(lot, player, moves_left, result.moves) == result.lead
+
   all_turns(lot, player, moves_left).max_by(turn => (turn.lead, -turn.moves.size))
     else panic("passing is always a turn")
 }
 
+spec fn has_turn(turns: [Turn], moves: [Move]) -> Bool {
+  any turn in turns { turn.moves == moves }
+}
+
 // Each turn's lead is the one that it would give if the store closed right after it.
 fn all_turns(lot: Lot, player: Player, moves_left: Size) -> List<Turn> {
+  claim every turn in result { outcome(lot, player, moves_left, turn.moves) == turn.lead }
+  claim every moves: List<Move> {
+    if outcome(lot, player, moves_left, moves) is not none { has_turn(result, moves) }
+  }
+
   var turns: List<Turn> = [Turn { moves: [], lead: lead_at_closing(lot, player) }]
   if moves_left == 0 { return turns }
-  for move in moves_to_try(lot, player) {
+  first_moves = moves_to_try(lot, player)
+  for done, move in first_moves {
+    invariant turns.size > 0 and turns[0].moves.is_empty()
+    invariant every turn in turns { outcome(lot, player, moves_left, turn.moves) == turn.lead }
+    invariant every moves: List<Move> {
+      if moves.size > 0 and first_moves[..done].has(moves[0]) {
+        outcome(lot, player, moves_left, moves) is none or has_turn(turns, moves)
+      }
+    }
+
     next = after_move(lot, player, move) else continue
     rests = all_turns(next, player, moves_left - 1)
-    turns.append(rests.map(rest => Turn { moves: [move] + rest.moves, lead: rest.lead }))
+    more = rests.map(rest => Turn { moves: [move] + rest.moves, lead: rest.lead })
+    prove every rest in rests {
+      outcome(lot, player, moves_left, [move] + rest.moves) == rest.lead
+    } by {
+      prove ([move] + rest.moves)[1..] == rest.moves
+    }
+
+    prove every moves: List<Move> {
+      if outcome(lot, player, moves_left, moves) is not none
+          and moves.size > 0
+          and moves[0] == move {
+        has_turn(more, moves)
+      }
+    } by {
+      prove outcome(next, player, moves_left - 1, moves[1..]) is not none
+      prove moves == [move] + moves[1..]
+      if rests.find_where(rest => rest.moves == moves[1..]) is some(at) {
+        prove more[at].moves == moves
+      }
+    }
+
+    turns.append(more)
   }
 
   turns
 }
 
 fn moves_to_try(lot: Lot, player: Player) -> List<Move> {
+  claim every move: Move {
+    if rules.allows(lot, player, move) { result.has(move) }
+  }
+
   index = lot.find_held(player) else return lots.usual_moves
-  lots.usual_moves + List.filled_by(lot.loose[index].size() - 1, n => Move.unhook(n + 1))
+  unhookings = List.filled_by(lot.loose[index].size() - 1, n => Move.unhook(n + 1))
+  prove every move: Move {
+    if rules.allows(lot, player, move) { lots.usual_moves.has(move) or unhookings.has(move) }
+  } by {
+    if move is :unhook(count) { prove unhookings[count - 1] == move }
+  }
+
+  lots.usual_moves + unhookings
 }
 
 // Returns none if the rules refuse one of the moves.
@@ -82,6 +167,8 @@ fn replay(lot: Lot, player: Player, moves: [Move]) -> Lot? {
 
 // Returns none if the rules refuse the move.
 fn after_move(lot: Lot, player: Player, move: Move) -> Lot? {
+  claim (result is not none) == rules.allows(lot, player, move)
+
   var after = lot
   _ = after.play(player, move) catch _ { return none }
   after
@@ -90,14 +177,20 @@ fn after_move(lot: Lot, player: Player, move: Move) -> Lot? {
 // How far ahead of the rival the player would be if the store closed now, in dollars. Closing a
 // copy of the lot would give the same answer, but it's too slow to do for every turn.
 pub fn lead_at_closing(lot: Lot, player: Player) -> Int {
+  claim result == final_lead(lot, player)
+
   earnings_at_closing(lot, player) - earnings_at_closing(lot, player.rival())
 }
 
 fn earnings_at_closing(lot: Lot, player: Player) -> Int {
+  claim result == final_money(lot, player)
+
   lot.earnings(player) + lot.loose.sum(train => pay_at_closing(train, player))
 }
 
 fn pay_at_closing(train: Train, player: Player) -> Int {
+  claim result == rules.pay_at_closing(train, player)
+
   is_returned = train.is_aimed_at_bay() or (train.is_held and not train.is_too_long())
   if is_returned and train.owner() == player { train.worth() } else { 0 }
 }
