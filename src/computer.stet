@@ -20,6 +20,10 @@ type Plan { moves: List<Move>, after: Game, outlook: Int }
 
 // Chooses moves for whoever has the turn, which ends after them.
 pub fn choose_moves(game: Game, level: Level) -> List<Move> {
+  claim if game.round == 16 and game.turn == :you {
+    endgame.is_safest_turn(game.lot, game.moves_left, result)
+  }
+
   claim if game.round == 16 and game.turn == :computer {
     endgame.is_best_turn(game.lot, :computer, game.moves_left, result)
   }

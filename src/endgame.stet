@@ -38,8 +38,25 @@ pub spec fn is_best_turn(lot: Lot, player: Player, moves_left: Int, moves: [Move
   }
 }
 
+// Whether these moves are allowed, and you'd have at least that lead after any reply to them.
+spec fn makes_sure_of(lot: Lot, moves_left: Int, moves: [Move], lead: Int) -> Bool {
+  reached = after_turn(lot, :you, moves) else return false
+  moves.size <= moves_left and every reply: List<Move> {
+    if outcome(reached, :computer, 5, reply) is some(theirs) { -theirs >= lead }
+  }
+}
+
+// Whether these moves of yours make sure of a lead, and no others make sure of a bigger one.
+pub spec fn is_safest_turn(lot: Lot, moves_left: Int, moves: [Move]) -> Bool {
+  any lead: Int {
+    makes_sure_of(lot, moves_left, moves, lead)
+      and every other: List<Move> { not makes_sure_of(lot, moves_left, other, lead + 1) }
+  }
+}
+
 // Chooses moves for whoever has the turn in the last round.
 pub fn choose_moves(game: Game) -> List<Move> {
+  claim if game.turn == :you { is_safest_turn(game.lot, game.moves_left, result) }
   claim if game.turn == :computer { is_best_turn(game.lot, :computer, game.moves_left, result) }
 
   match game.turn {
@@ -54,27 +71,54 @@ pub fn choose_moves(game: Game) -> List<Move> {
 // enough to rule out most turns, so a new one is only searched for when none of the old ones will
 // do.
 fn safest_turn(lot: Lot, moves_left: Size) -> Turn {
+  claim is_safest_turn(lot, moves_left, result.moves)
+
   var replies: List<Turn> = [best_turn(lot, :computer, games.moves_per_turn)]
   var safest = Turn { moves: [], lead: -replies[0].lead }
 
   // The most promising turns come first, so that the rest have more to beat.
   var turns = all_turns(lot, :you, moves_left)
   turns.sort_by(turn => (-turn.lead, turn.moves.size))
-  for turn in turns {
+  for done, turn in turns {
+    invariant every reply in replies { reply.moves.size <= 5 }
+    invariant makes_sure_of(lot, moves_left, safest.moves, safest.lead)
+    invariant every earlier in turns[..done] {
+      not makes_sure_of(lot, moves_left, earlier.moves, safest.lead + 1)
+    }
+
+    prove outcome(lot, :you, moves_left, turn.moves) == turn.lead
+    proof computer_may_pass(lot, moves_left, turn)
     if turn.lead <= safest.lead { continue }  // The computer would only have to pass.
     reached = replay(lot, :you, turn.moves) else panic("the turn was found by playing it")
     if replies.any(reply => holds_you_to(reached, reply.moves, safest.lead)) { continue }
 
     reply = best_turn(reached, :computer, games.moves_per_turn)
+    prove makes_sure_of(lot, moves_left, turn.moves, -reply.lead)
+    prove not makes_sure_of(lot, moves_left, turn.moves, 1 - reply.lead)
     if -reply.lead > safest.lead { safest = Turn { moves: turn.moves, lead: -reply.lead } }
     replies.push(reply)
   }
 
+  prove every other: List<Move> { not makes_sure_of(lot, moves_left, other, safest.lead + 1) }
   safest
+}
+
+proof fn computer_may_pass(lot: Lot, moves_left: Int, turn: Turn) {
+  require outcome(lot, :you, moves_left, turn.moves) == turn.lead
+
+  claim not makes_sure_of(lot, moves_left, turn.moves, turn.lead + 1)
+
+  if after_turn(lot, :you, turn.moves) is some(reached) {
+    prove outcome(reached, :computer, 5, List<Move>()) == -turn.lead
+  }
 }
 
 // Whether the computer may make this reply, and it would leave you with no more than that lead.
 fn holds_you_to(lot: Lot, reply: [Move], lead: Int) -> Bool {
+  claim if result and reply.size <= 5 {
+    outcome(lot, :computer, 5, reply) is some(theirs) and -theirs <= lead
+  }
+
   replay(lot, :computer, reply) is some(end) and lead_at_closing(end, :you) <= lead
 }
 
@@ -157,8 +201,12 @@ fn moves_to_try(lot: Lot, player: Player) -> List<Move> {
 
 // Returns none if the rules refuse one of the moves.
 fn replay(lot: Lot, player: Player, moves: [Move]) -> Lot? {
+  claim result == after_turn(lot, player, moves)
+
   var after = lot
-  for move in moves {
+  for done, move in moves {
+    invariant after_turn(after, player, moves[done..]) == after_turn(lot, player, moves)
+
     _ = after.play(player, move) catch _ { return none }
   }
 
