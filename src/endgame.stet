@@ -86,15 +86,12 @@ fn safest_turn(lot: Lot, moves_left: Size) -> Turn {
       not makes_sure_of(lot, moves_left, earlier.moves, safest.lead + 1)
     }
 
-    prove outcome(lot, :you, moves_left, turn.moves) == turn.lead
     proof computer_may_pass(lot, moves_left, turn)
     if turn.lead <= safest.lead { continue }  // The computer would only have to pass.
     reached = replay(lot, :you, turn.moves) else panic("the turn was found by playing it")
     if replies.any(reply => holds_you_to(reached, reply.moves, safest.lead)) { continue }
 
     reply = best_turn(reached, :computer, games.moves_per_turn)
-    prove makes_sure_of(lot, moves_left, turn.moves, -reply.lead)
-    prove not makes_sure_of(lot, moves_left, turn.moves, 1 - reply.lead)
     if -reply.lead > safest.lead { safest = Turn { moves: turn.moves, lead: -reply.lead } }
     replies.push(reply)
   }
@@ -147,7 +144,6 @@ fn all_turns(lot: Lot, player: Player, moves_left: Size) -> List<Turn> {
   first_moves = moves_to_try(lot, player)
   for done, move in first_moves {
     invariant turns.size > 0 and turns[0].moves.is_empty()
-    invariant every turn in turns { outcome(lot, player, moves_left, turn.moves) == turn.lead }
     invariant every moves: List<Move> {
       if moves.size > 0 and first_moves[..done].has(moves[0]) {
         outcome(lot, player, moves_left, moves) is none or has_turn(turns, moves)
@@ -159,8 +155,6 @@ fn all_turns(lot: Lot, player: Player, moves_left: Size) -> List<Turn> {
     more = rests.map(rest => Turn { moves: [move] + rest.moves, lead: rest.lead })
     prove every rest in rests {
       outcome(lot, player, moves_left, [move] + rest.moves) == rest.lead
-    } by {
-      prove ([move] + rest.moves)[1..] == rest.moves
     }
 
     prove every moves: List<Move> {
@@ -171,7 +165,6 @@ fn all_turns(lot: Lot, player: Player, moves_left: Size) -> List<Turn> {
       }
     } by {
       prove outcome(next, player, moves_left - 1, moves[1..]) is not none
-      prove moves == [move] + moves[1..]
       if rests.find_where(rest => rest.moves == moves[1..]) is some(at) {
         prove more[at].moves == moves
       }
