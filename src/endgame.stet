@@ -60,7 +60,7 @@ pub fn choose_moves(game: Game) -> List<Move> {
   claim if game.turn == :computer { is_best_turn(game.lot, :computer, game.moves_left, result) }
 
   match game.turn {
-    :you => safest_turn(game.lot, game.moves_left).moves
+    :you => safest_turn(game.lot, game.moves_left)
     :computer => best_turn(game.lot, :computer, game.moves_left).moves
   }
 }
@@ -70,8 +70,8 @@ pub fn choose_moves(game: Game) -> List<Move> {
 // Searching the computer's replies to each of your turns could take minutes. But a few replies are
 // enough to rule out most turns, so a new one is only searched for when none of the old ones will
 // do.
-fn safest_turn(lot: Lot, moves_left: Size) -> Turn {
-  claim is_safest_turn(lot, moves_left, result.moves)
+pub fn safest_turn(lot: Lot, moves_left: Size) -> List<Move> {
+  claim is_safest_turn(lot, moves_left, result)
 
   var replies: List<Turn> = [best_turn(lot, :computer, games.moves_per_turn)]
   var safest = Turn { moves: [], lead: -replies[0].lead }
@@ -97,7 +97,7 @@ fn safest_turn(lot: Lot, moves_left: Size) -> Turn {
   }
 
   prove every other: List<Move> { not makes_sure_of(lot, moves_left, other, safest.lead + 1) }
-  safest
+  safest.moves
 }
 
 proof fn computer_may_pass(lot: Lot, moves_left: Int, turn: Turn) {

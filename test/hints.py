@@ -32,12 +32,16 @@ def ask(game, line):
     return reply
 
 
-def play(arguments):
+def play(arguments, opening=""):
+    """Types each word of the opening as a line, and then follows the hints."""
     game = subprocess.Popen(
         [os.environ["PROGRAM"], *arguments], stdin=subprocess.PIPE, stdout=subprocess.PIPE, text=True
     )
     reply = read_reply(game)
     lines = list(reply)
+    for line in opening.split():
+        reply = ask(game, line)
+        lines += reply
     while reply[-1].endswith("help):"):
         reply = ask(game, ask(game, "hint")[0].removeprefix("Try: "))
         lines += reply
@@ -67,3 +71,12 @@ def play(arguments):
 for seed in range(10):
     for level in ["easy", "hard"]:
         play(["--seed", str(seed), "--level", level])
+
+# These reach round 16 with a train in your hand.
+text = play(
+    ["--seed", "2490", "--level", "hard"],
+    "essgep swep wsep swep p p p wsep p swep sewp eswp sewp eswp sep",
+)
+assert text.endswith("You win, $15 to $2!"), text
+text = play(["--seed", "190"], "egwp wsseep ep" + " p" * 12)
+assert text.endswith("You win, $15 to $11!"), text
