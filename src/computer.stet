@@ -1,5 +1,6 @@
 // The computer tries the ways to spend its turn, and keeps the one that leaves it best placed.
 // It moves only through the game's own rules, so rear attacks and releases need no special cases.
+// These rules of thumb give way to endgame.stet in the last round.
 
 import ./endgame
 import ./games { Game }
