@@ -13,6 +13,8 @@ const time_limit = 2s
 
 // The letters run from the rear cart to the nose.
 fn train(letters: Str, column: Int, row: Int, facing: Direction) -> Train {
+  claim result.rear == Spot { column, row } and result.facing == facing
+
   cart = Train.stray(Char(letters[0]), Spot { column, row }, facing)
   if letters.size == 1 { return cart }
   ahead = cart.rear.toward(facing)
@@ -20,6 +22,8 @@ fn train(letters: Str, column: Int, row: Int, facing: Direction) -> Train {
 }
 
 fn time_hint(yours: Train, computers: Train, others: List<Train> = []) {
+  require yours.owner() is none and computers.owner() is none
+
   loose: List<Train> = [yours.grabbed(:you), computers.grabbed(:computer)]
   lot = Lot.new(loose + others, Attendants { you: yours.rear, computer: computers.rear })
   start = Clock.monotonic()
