@@ -44,6 +44,15 @@ test "quitting and the end of the input both leave the game unfinished" with sce
   })
 }
 
+test "a line is played whether it ends with CR LF or with the input" with scenarios {
+  input = each("N GRAB W\r\n", "ngw")
+  with_tool(() => {
+    output = run_command("--seed 3", input: input).stdout
+    expect output.contains("\n  P nests into J. The train is yours.\n")
+    expect output.contains("\nYou hold P-J, facing west, worth $3. 2 moves left")
+  })
+}
+
 test "a line that isn't text is only a bad command" with scenarios {
   with_tool(() => {
     run = run_command("", input: [0xff, 0x1b, '\n'])

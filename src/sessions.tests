@@ -1,5 +1,5 @@
 import random
-import ./helpers { at, held, lot_of, stray }
+import ./helpers { at, held, lot_of, released, stray }
 import ./trains { Train }
 
 fn session_with(loose: [Train]) -> Session { Session.new(Game.new(lot_of(loose)), :easy) }
@@ -24,6 +24,38 @@ test "a line with one bad move changes nothing" {
     == "Move 6 (east): that's more moves than you have left. Nothing has moved."
   _ = session.respond(each("e jump", "hint", "help", "look"))
   expect session.game == before
+}
+
+test "a line that's refused says why, and leaves you all of your moves" {
+  (line, answer) = each(
+    ("www", "Move 3 (west): that's the edge of the lot. Nothing has moved."),
+    ("eg", "Move 2 (grab): there's no rear cart on your square. Nothing has moved."),
+    (
+      "gww",
+      "Move 3 (west): a cart is in the way, and you can only join one that faces the same way, from behind. Nothing has moved.",
+    ),
+    (
+      "ngws",
+      "Move 4 (south): there's no room to turn, since a train sweeps a square as wide as it is long. Nothing has moved.",
+    ),
+    ("p e", "`pass` ends your turn, so it has to come last."),
+  )
+
+  var session = Session.new(games.deal(3), :easy)
+  expect session.respond(line)
+    == [answer, "You're on foot. 5 moves left (n e s w g r uN p, or help):"]
+}
+
+test "you're told why you can't grab a train that the computer has released" {
+  var session = session_with([released(:computer, "AB", at(0, 0), :east)])
+  expect session.respond("g")[0]
+    == "Move 1 (grab): the rear cart isn't yours, so you can only take that train from behind. Nothing has moved."
+}
+
+test "a word that's made of move letters is read as moves" {
+  reply = last_reply(3, "new")
+  expect row_in(reply, 3).contains("@P<")
+  expect reply.last()?.starts_with("You're on foot. 2 moves left") == true
 }
 
 test "the game ends as soon as the last cart is returned" {
@@ -97,6 +129,13 @@ test "the hint is the hard level's choice, even on easy" {
   }
 
   expect differences > 0
+}
+
+test "the hint in round 15 looks ahead to the last round" {
+  var session = Session.new(games.deal(26), :hard)
+  for line in ("ngp " + "p ".repeat(13)).words() { _ = session.respond(line) }
+  expect session.game.round == 15
+  expect session.respond("hint")[0] == "Try: east east east south pass"
 }
 
 // What should be said of an event. The warning is worked out from the rule's own words.
