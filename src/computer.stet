@@ -2,6 +2,7 @@
 // It moves only through the game's own rules, so rear attacks and releases need no special cases.
 // These rules of thumb give way to endgame.stet in the last round.
 
+import ./choices
 import ./endgame
 import ./games { Game }
 import ./grid { Area, Direction, Spot }
@@ -9,9 +10,6 @@ import ./lots { Lot, Move }
 import ./trains { Player, Train }
 
 pub type Level = easy | hard
-
-const all_moves: List<Move> =
-  lots.usual_moves + List.filled_by(grid.height - 1, n => Move.unhook(n + 1))
 
 // How many of its best-looking turns the hard level looks beyond.
 const shortlist_size = 24
@@ -64,7 +62,8 @@ fn all_plans(game: Game) -> List<Plan> {
     // Carts are worth more together, so a train is only split if it can't be aimed whole. Trying
     // that more than once in a turn would make a reply too slow, with ten or more carts in hand.
     may_unhook = needs_unhooking(reached) and not moves.any(move => move is :unhook(_))
-    for move in if may_unhook { all_moves } else { lots.usual_moves } {
+    for move in choices.moves_to_try(reached.lot, game.turn) {
+      if move is :unhook(_) and not may_unhook { continue }
       var next = reached
       event = next.play(move) catch _ { continue }  // The rules refuse it.
 

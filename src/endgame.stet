@@ -1,6 +1,7 @@
 // Round 16 is played exactly. Only closing time follows it, so each side plays for the biggest lead
 // once the store has closed, and every turn that the rules allow counts.
 
+import ./choices
 import ./games { Game }
 import ./lots { Lot, Move }
 import ./rules
@@ -141,7 +142,7 @@ fn all_turns(lot: Lot, player: Player, moves_left: Size) -> List<Turn> {
 
   var turns: List<Turn> = [Turn { moves: [], lead: lead_at_closing(lot, player) }]
   if moves_left == 0 { return turns }
-  first_moves = moves_to_try(lot, player)
+  first_moves = choices.moves_to_try(lot, player)
   for done, move in first_moves {
     invariant turns.size > 0 and turns[0].moves.is_empty()
     invariant every moves: List<Move> {
@@ -174,22 +175,6 @@ fn all_turns(lot: Lot, player: Player, moves_left: Size) -> List<Turn> {
   }
 
   turns
-}
-
-fn moves_to_try(lot: Lot, player: Player) -> List<Move> {
-  claim every move: Move {
-    if rules.allows(lot, player, move) { result.has(move) }
-  }
-
-  index = lot.find_held(player) else return lots.usual_moves
-  unhookings = List.filled_by(lot.loose[index].size() - 1, n => Move.unhook(n + 1))
-  prove every move: Move {
-    if rules.allows(lot, player, move) { lots.usual_moves.has(move) or unhookings.has(move) }
-  } by {
-    if move is :unhook(count) { prove unhookings[count - 1] == move }
-  }
-
-  lots.usual_moves + unhookings
 }
 
 // Returns none if the rules refuse one of the moves.

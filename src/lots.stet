@@ -65,16 +65,6 @@ pub spec fn is_vacant(group: [Train], patch: Patch, mover: Int) -> Bool {
 // With a train in hand, `go` pushes it, pulls it back or turns it, depending on the way it faces.
 pub type Move = go(Direction) | grab | release | unhook(count: Int)
 
-// Every move but unhooking.
-pub const usual_moves: List<Move> = [
-  :release,
-  :grab,
-  :go(:south),
-  :go(:east),
-  :go(:west),
-  :go(:north),
-]
-
 pub type Event =
   | joined(behind: Train, ahead: Train)
   | unhooked(behind: Train, ahead: Train)
