@@ -6,7 +6,7 @@ import ./choices
 import ./endgame
 import ./games { Game }
 import ./grid { Area, Direction, Spot }
-import ./lots { Lot, Move }
+import ./lots { Event, Lot, Move }
 import ./trains { Player, Train }
 
 pub type Level = easy | hard
@@ -14,8 +14,18 @@ pub type Level = easy | hard
 // How many of its best-looking turns the hard level looks beyond.
 const shortlist_size = 24
 
-// One way to spend a turn. `after` is the game once that turn has ended.
-type Plan { moves: List<Move>, after: Game, outlook: Int }
+// Guesses are in cents, so that a train that isn't home yet can count for a part of its worth. The
+// rest of the game has only exact dollars.
+type Cents = Int
+
+fn in_cents(dollars: Int) -> Cents { 100 * dollars }
+
+// Some moves, and the game once they're made. The turn hasn't ended yet.
+type Route { moves: List<Move>, reached: Game }
+
+// One way to spend a turn. `after` is the game once that turn has ended, and `outlook` is how far
+// ahead the mover then seems to be.
+type Plan { moves: List<Move>, after: Game, outlook: Cents }
 
 // Chooses moves for whoever has the turn, which ends after them.
 pub fn choose_moves(game: Game, level: Level) -> List<Move> {
@@ -41,50 +51,72 @@ pub fn choose_moves(game: Game, level: Level) -> List<Move> {
 
 // Weighs the rival's best reply equally with its own best next turn if the rival passes. Going by
 // the reply alone, it would give up money to guard against attacks that never come.
-fn later_outlook(plan: Plan) -> Int {
+fn later_outlook(plan: Plan) -> Cents {
   var left_alone = plan.after
   _ = left_alone.end_turn()
   best_outlook(left_alone) - best_outlook(plan.after)
 }
 
-fn best_outlook(game: Game) -> Int {
+// The best that whoever has the turn could do with it.
+fn best_outlook(game: Game) -> Cents {
+  if game.round == games.last_round { return best_closing_outlook(game) }
   all_plans(game).map(plan => plan.outlook).max() else panic("passing is always a plan")
 }
 
-// Searches breadth first, so each position that can be reached gets one of its shortest routes.
+// How round 16 looks to the hard level from round 15. Closing time can be counted exactly, and no
+// turn follows in which to stall. The routes still have their limits on unhooking, since endgame's
+// full search would be too slow to repeat for every plan on the shortlist.
+fn best_closing_outlook(game: Game) -> Cents {
+  routes = find_routes(game, (_, _) => false)
+  leads = routes.map(route => endgame.lead_at_closing(route.reached.lot, game.turn))
+  in_cents(leads.max() else panic("passing is always a route"))
+}
+
+// The turns that are worth weighing before the last round.
 fn all_plans(game: Game) -> List<Plan> {
-  var plans = List<Plan>(), seen = Set.of([game.lot]), queue = Deque<(List<Move>, Game)>()
-  queue.push_back(([], game))
-
-  // The last round only comes here as the hard level looks ahead from the one before.
-  is_last_round = game.round == games.last_round
-  while queue.pop_front() is some((moves, reached)) {
-    // Carts are worth more together, so a train is only split if it can't be aimed whole. Trying
-    // that more than once in a turn would make a reply too slow, with ten or more carts in hand.
-    may_unhook = needs_unhooking(reached) and not moves.any(move => move is :unhook(_))
-    for move in choices.moves_to_try(reached.lot, game.turn) {
-      if move is :unhook(_) and not may_unhook { continue }
-      var next = reached
-      event = next.play(move) catch _ { continue }  // The rules refuse it.
-
-      // Otherwise it could rejoin and unhook the same carts every turn, to keep them from rolling.
-      joins_own = event is some(:joined(_, ahead)) and ahead.owner() == game.turn
-      if joins_own and needs_unhooking(next) and not is_last_round { continue }
-      if seen.add(next.lot) { queue.push_back((moves + [move], next)) }
-    }
-
-    var after = reached
+  var plans = List<Plan>()
+  for route in take find_routes(game, is_stalling) {
+    var after = take route.reached
     _ = after.end_turn()
-    outlook = if is_last_round {
-      100 * endgame.lead_at_closing(after.lot, game.turn)
-    } else {
-      lead(after.lot, game.turn)
-    }
-
-    plans.push(Plan { moves, after, outlook })
+    outlook = guessed_lead(after.lot, game.turn)
+    plans.push(Plan { moves: take route.moves, after, outlook })
   }
 
   plans
+}
+
+// Searches breadth first, so each position that can be reached gets one of its shortest routes.
+// `is_ruled_out` is asked of each move, with what it did and the game that it left.
+fn find_routes(game: Game, is_ruled_out: fn(Event?, Game) -> Bool) -> List<Route> {
+  var routes = List<Route>(), seen = Set.of([game.lot]), queue = Deque<Route>()
+  queue.push_back(Route { moves: [], reached: game })
+  while queue.pop_front() is some(route) {
+    tries_unhooking = should_try_unhooking(route)
+    for move in choices.moves_to_try(route.reached.lot, game.turn) {
+      if move is :unhook(_) and not tries_unhooking { continue }
+      var next = route.reached
+      event = next.play(move) catch _ { continue }  // The rules refuse it.
+      if not is_ruled_out(event, next) and seen.add(next.lot) {
+        queue.push_back(Route { moves: route.moves + [move], reached: next })
+      }
+    }
+
+    routes.push(route)
+  }
+
+  routes
+}
+
+// Carts are worth more together, so a train is only split if it can't be aimed whole. Trying that
+// more than once in a turn would make a reply too slow, with ten or more carts in hand.
+fn should_try_unhooking(route: Route) -> Bool {
+  needs_unhooking(route.reached) and not route.moves.any(move => move is :unhook(_))
+}
+
+// Whether the mover has joined two of their own trains into one that needs unhooking. If that were
+// tried, it could rejoin and unhook the same carts every turn, to keep them from rolling.
+fn is_stalling(event: Event?, game: Game) -> Bool {
+  event is some(:joined(_, ahead)) and ahead.owner() == game.turn and needs_unhooking(game)
 }
 
 // Whether whoever has the turn holds a train that can't be aimed whole.
@@ -92,13 +124,16 @@ fn needs_unhooking(game: Game) -> Bool {
   game.lot.find_held(game.turn) is some(index) and not can_be_aimed(game.lot.loose[index], game.lot)
 }
 
-// How far ahead of the rival the player seems to be, in cents.
-fn lead(lot: Lot, player: Player) -> Int { prospects(lot, player) - prospects(lot, player.rival()) }
+// How far ahead of the rival the player seems to be.
+fn guessed_lead(lot: Lot, player: Player) -> Cents {
+  prospects(lot, player) - prospects(lot, player.rival())
+}
 
-// A guess at what the player will end up with, in cents. It counts the deposits that are paid, the
-// trains that are on their way, and the best one that the player could fetch next.
-fn prospects(lot: Lot, player: Player) -> Int {
-  var cents = 100 * lot.earnings(player), best_errand = 0
+// A guess at what the player will end up with. It counts the deposits that are paid, the trains
+// that are on their way, and the best one that the player could fetch next. A train counts for
+// fewer cents on the dollar the further it has to go.
+fn prospects(lot: Lot, player: Player) -> Cents {
+  var cents = in_cents(lot.earnings(player)), best_errand = 0
   spot = lot.spot_of(player)
   in_hand = lot.find_held(player)
   busy_for = if in_hand is some(index) { haul_from(lot.loose[index], lot).moves + 1 } else { 0 }
@@ -157,7 +192,7 @@ fn is_above(train: Train, other: Train) -> Bool {
 }
 
 // What it's worth to go and grab a train that's so many moves away, while it rolls.
-fn errand_value(train: Train, lot: Lot, moves_away: Int) -> Int {
+fn errand_value(train: Train, lot: Lot, moves_away: Int) -> Cents {
   if moves_away / games.moves_per_turn > rows_to_bank(train) { return 0 }
   haul = haul_from(train, lot)
   haul.worth * max(66 - 3 * (moves_away + haul.moves), 1)
