@@ -101,25 +101,13 @@ pub fn Area.between(corner: Spot, other: Spot) -> Area {
   }
 }
 
-spec fn Area.has(self, spot: Spot) -> Bool {
-  @left <= spot.column <= @right and @top <= spot.row <= @bottom
-}
-
 pub fn Area.overlaps(self, other: Area) -> Bool {
-  claim every spot: Spot {
-    if @has(spot) and other.has(spot) { result }
-  }
-
   claim result == @patch().meets(other.patch())
 
   @left <= other.right and other.left <= @right and @top <= other.bottom and other.top <= @bottom
 }
 
 pub fn Area.is_in_lot(self) -> Bool {
-  claim every spot: Spot {
-    if result and @has(spot) { spot.is_in_lot() }
-  }
-
   claim result == @patch().is_paved()
 
   0 <= @left and @right < width and 0 <= @top and @bottom < height

@@ -57,19 +57,19 @@ pub fn Train.nose(self) -> Spot { @rear.toward(@facing, @size() - 1) }
 // The squares that its carts stand on.
 pub spec fn Train.patch(self) -> Patch { @rear.patch().stretched(@facing, @carts.size - 1) }
 
+// The lot's claims keep patches paved and apart. This is what makes them hold of the carts too, and
+// no other claim says it. It's proved although nothing calls it.
+pub proof fn patch_covers_carts(train: Train, place: Int, spot: Spot) {
+  require 0 <= place < train.carts.size and spot.is_from(train.rear, train.facing, place)
+
+  claim train.patch().left <= spot.column <= train.patch().right
+  claim train.patch().top <= spot.row <= train.patch().bottom
+}
+
 pub fn Train.area(self) -> Area {
   claim result.patch() == @patch()
 
   Area.between(@rear, @nose())
-}
-
-// The lot keeps trains apart by their areas, which is enough only if every cart is inside its own.
-pub proof fn area_covers_carts(train: Train, place: Int) {
-  require 0 <= place < train.carts.size
-
-  spec spot = train.rear.toward(train.facing, place)
-  claim train.area().left <= spot.column <= train.area().right
-  claim train.area().top <= spot.row <= train.area().bottom
 }
 
 // A train swings around its rear cart, and sweeps a square that's as wide as the train is long.
