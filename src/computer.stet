@@ -7,6 +7,7 @@ import ./endgame
 import ./games { Game }
 import ./grid { Area, Direction, Spot }
 import ./lots { Event, Lot, Move }
+import ./rules
 import ./trains { Player, Train }
 
 pub type Level = easy | hard
@@ -30,11 +31,11 @@ type Plan { moves: List<Move>, after: Game, outlook: Cents }
 // Chooses moves for whoever has the turn, which ends after them.
 pub fn choose_moves(game: Game, level: Level) -> List<Move> {
   claim if game.round == 16 and game.turn == :you {
-    endgame.is_safest_turn(game.lot, game.moves_left, result)
+    rules.is_safest_turn(game.lot, game.moves_left, result)
   }
 
   claim if game.round == 16 and game.turn == :computer {
-    endgame.is_best_turn(game.lot, :computer, game.moves_left, result)
+    rules.is_best_turn(game.lot, :computer, game.moves_left, result)
   }
 
   if game.round == games.last_round { return endgame.choose_moves(game) }

@@ -10,55 +10,12 @@ import ./trains { Player, Train }
 // A way to spend a turn, and the lead in dollars that the mover comes away with.
 type Turn { moves: List<Move>, lead: Int }
 
-// Returns none if the rules refuse one of the moves.
-spec fn after_turn(lot: Lot, player: Player, moves: [Move]) -> Lot? {
-  move = moves.first() else return lot
-  after_turn(try after_move(lot, player, move), player, moves[1..])
-}
-
-// The player's money once the store has closed, as Lot.close is proved to leave it.
-spec fn final_money(lot: Lot, player: Player) -> Int {
-  rules.money(lot, player) + lot.loose.sum(train => rules.pay_at_closing(train, player))
-}
-
-spec fn final_lead(lot: Lot, player: Player) -> Int {
-  opaque
-  final_money(lot, player) - final_money(lot, player.rival())
-}
-
-// The player's lead if the store closes after these moves, or none if they aren't allowed.
-spec fn outcome(lot: Lot, player: Player, moves_left: Int, moves: [Move]) -> Int? {
-  if moves.size > moves_left { return none }
-  final_lead(try after_turn(lot, player, moves), player)
-}
-
-// Whether these moves are allowed, and no others would give the player a bigger lead.
-pub spec fn is_best_turn(lot: Lot, player: Player, moves_left: Int, moves: [Move]) -> Bool {
-  outcome(lot, player, moves_left, moves) is some(best) and every other: List<Move> {
-    if outcome(lot, player, moves_left, other) is some(lead) { lead <= best }
-  }
-}
-
-// Whether these moves are allowed, and you'd have at least that lead after any reply to them.
-spec fn makes_sure_of(lot: Lot, moves_left: Int, moves: [Move], lead: Int) -> Bool {
-  reached = after_turn(lot, :you, moves) else return false
-  moves.size <= moves_left and every reply: List<Move> {
-    if outcome(reached, :computer, 5, reply) is some(theirs) { -theirs >= lead }
-  }
-}
-
-// Whether these moves of yours make sure of a lead, and no others make sure of a bigger one.
-pub spec fn is_safest_turn(lot: Lot, moves_left: Int, moves: [Move]) -> Bool {
-  any lead: Int {
-    makes_sure_of(lot, moves_left, moves, lead)
-      and every other: List<Move> { not makes_sure_of(lot, moves_left, other, lead + 1) }
-  }
-}
-
 // Chooses moves for whoever has the turn in the last round.
 pub fn choose_moves(game: Game) -> List<Move> {
-  claim if game.turn == :you { is_safest_turn(game.lot, game.moves_left, result) }
-  claim if game.turn == :computer { is_best_turn(game.lot, :computer, game.moves_left, result) }
+  claim if game.turn == :you { rules.is_safest_turn(game.lot, game.moves_left, result) }
+  claim if game.turn == :computer {
+    rules.is_best_turn(game.lot, :computer, game.moves_left, result)
+  }
 
   match game.turn {
     :you => safest_turn(game.lot, game.moves_left)
@@ -72,7 +29,7 @@ pub fn choose_moves(game: Game) -> List<Move> {
 // enough to rule out most turns, so a new one is only searched for when none of the old ones will
 // do.
 pub fn safest_turn(lot: Lot, moves_left: Size) -> List<Move> {
-  claim is_safest_turn(lot, moves_left, result)
+  claim rules.is_safest_turn(lot, moves_left, result)
 
   var replies: List<Turn> = [best_turn(lot, :computer, games.moves_per_turn)]
   var safest = Turn { moves: [], lead: -replies[0].lead }
@@ -82,9 +39,9 @@ pub fn safest_turn(lot: Lot, moves_left: Size) -> List<Move> {
   turns.sort_by(turn => (-turn.lead, turn.moves.size))
   for done, turn in turns {
     invariant every reply in replies { reply.moves.size <= 5 }
-    invariant makes_sure_of(lot, moves_left, safest.moves, safest.lead)
+    invariant rules.makes_sure_of(lot, moves_left, safest.moves, safest.lead)
     invariant every earlier in turns[..done] {
-      not makes_sure_of(lot, moves_left, earlier.moves, safest.lead + 1)
+      not rules.makes_sure_of(lot, moves_left, earlier.moves, safest.lead + 1)
     }
 
     proof computer_may_pass(lot, moves_left, turn)
@@ -97,24 +54,27 @@ pub fn safest_turn(lot: Lot, moves_left: Size) -> List<Move> {
     replies.push(reply)
   }
 
-  prove every other: List<Move> { not makes_sure_of(lot, moves_left, other, safest.lead + 1) }
+  prove every other: List<Move> {
+    not rules.makes_sure_of(lot, moves_left, other, safest.lead + 1)
+  }
+
   safest.moves
 }
 
 proof fn computer_may_pass(lot: Lot, moves_left: Int, turn: Turn) {
-  require outcome(lot, :you, moves_left, turn.moves) == turn.lead
+  require rules.lead_after(lot, :you, moves_left, turn.moves) == turn.lead
 
-  claim not makes_sure_of(lot, moves_left, turn.moves, turn.lead + 1)
+  claim not rules.makes_sure_of(lot, moves_left, turn.moves, turn.lead + 1)
 
-  if after_turn(lot, :you, turn.moves) is some(reached) {
-    prove outcome(reached, :computer, 5, List<Move>()) == -turn.lead
+  if rules.after_turn(lot, :you, turn.moves) is some(reached) {
+    prove rules.lead_after(reached, :computer, 5, List<Move>()) == -turn.lead
   }
 }
 
 // Whether the computer may make this reply, and it would leave you with no more than that lead.
 fn holds_you_to(lot: Lot, reply: [Move], lead: Int) -> Bool {
   claim if result and reply.size <= 5 {
-    outcome(lot, :computer, 5, reply) is some(theirs) and -theirs <= lead
+    rules.lead_after(lot, :computer, 5, reply) is some(theirs) and -theirs <= lead
   }
 
   replay(lot, :computer, reply) is some(end) and lead_at_closing(end, :you) <= lead
@@ -122,8 +82,8 @@ fn holds_you_to(lot: Lot, reply: [Move], lead: Int) -> Bool {
 
 // The best turn for a player who moves last. Of equally good ones, it's one of the shortest.
 fn best_turn(lot: Lot, player: Player, moves_left: Size) -> Turn {
-  claim is_best_turn(lot, player, moves_left, result.moves)
-  claim outcome(lot, player, moves_left, result.moves) == result.lead
+  claim rules.is_best_turn(lot, player, moves_left, result.moves)
+  claim rules.lead_after(lot, player, moves_left, result.moves) == result.lead
 
   all_turns(lot, player, moves_left).max_by(turn => (turn.lead, -turn.moves.size))
     else panic("passing is always a turn")
@@ -135,9 +95,12 @@ spec fn has_turn(turns: [Turn], moves: [Move]) -> Bool {
 
 // Each turn's lead is the one that it would give if the store closed right after it.
 fn all_turns(lot: Lot, player: Player, moves_left: Size) -> List<Turn> {
-  claim every turn in result { outcome(lot, player, moves_left, turn.moves) == turn.lead }
+  claim every turn in result {
+    rules.lead_after(lot, player, moves_left, turn.moves) == turn.lead
+  }
+
   claim every moves: List<Move> {
-    if outcome(lot, player, moves_left, moves) is not none { has_turn(result, moves) }
+    if rules.lead_after(lot, player, moves_left, moves) is not none { has_turn(result, moves) }
   }
 
   var turns: List<Turn> = [Turn { moves: [], lead: lead_at_closing(lot, player) }]
@@ -147,25 +110,25 @@ fn all_turns(lot: Lot, player: Player, moves_left: Size) -> List<Turn> {
     invariant turns.size > 0 and turns[0].moves.is_empty()
     invariant every moves: List<Move> {
       if moves.size > 0 and first_moves[..done].has(moves[0]) {
-        outcome(lot, player, moves_left, moves) is none or has_turn(turns, moves)
+        rules.lead_after(lot, player, moves_left, moves) is none or has_turn(turns, moves)
       }
     }
 
-    next = after_move(lot, player, move) else continue
+    next = lot.try_move(player, move) else continue
     rests = all_turns(next, player, moves_left - 1)
     more = rests.map(rest => Turn { moves: [move] + rest.moves, lead: rest.lead })
     prove every rest in rests {
-      outcome(lot, player, moves_left, [move] + rest.moves) == rest.lead
+      rules.lead_after(lot, player, moves_left, [move] + rest.moves) == rest.lead
     }
 
     prove every moves: List<Move> {
-      if outcome(lot, player, moves_left, moves) is not none
+      if rules.lead_after(lot, player, moves_left, moves) is not none
           and moves.size > 0
           and moves[0] == move {
         has_turn(more, moves)
       }
     } by {
-      prove outcome(next, player, moves_left - 1, moves[1..]) is not none
+      prove rules.lead_after(next, player, moves_left - 1, moves[1..]) is not none
       if rests.find_where(rest => rest.moves == moves[1..]) is some(at) {
         prove more[at].moves == moves
       }
@@ -179,11 +142,11 @@ fn all_turns(lot: Lot, player: Player, moves_left: Size) -> List<Turn> {
 
 // Returns none if the rules refuse one of the moves.
 fn replay(lot: Lot, player: Player, moves: [Move]) -> Lot? {
-  claim result == after_turn(lot, player, moves)
+  claim result == rules.after_turn(lot, player, moves)
 
   var after = lot
   for done, move in moves {
-    invariant after_turn(after, player, moves[done..]) == after_turn(lot, player, moves)
+    invariant rules.after_turn(after, player, moves[done..]) == rules.after_turn(lot, player, moves)
 
     _ = after.play(player, move) catch _ { return none }
   }
@@ -191,25 +154,16 @@ fn replay(lot: Lot, player: Player, moves: [Move]) -> Lot? {
   after
 }
 
-// Returns none if the rules refuse the move.
-fn after_move(lot: Lot, player: Player, move: Move) -> Lot? {
-  claim (result is not none) == rules.allows(lot, player, move)
-
-  var after = lot
-  _ = after.play(player, move) catch _ { return none }
-  after
-}
-
 // How far ahead of the rival the player would be if the store closed now, in dollars. Closing a
 // copy of the lot would give the same answer, but it's too slow to do for every turn.
 pub fn lead_at_closing(lot: Lot, player: Player) -> Int {
-  claim result == final_lead(lot, player)
+  claim result == rules.final_lead(lot, player)
 
   earnings_at_closing(lot, player) - earnings_at_closing(lot, player.rival())
 }
 
 fn earnings_at_closing(lot: Lot, player: Player) -> Int {
-  claim result == final_money(lot, player)
+  claim result == rules.final_money(lot, player)
 
   lot.earnings(player) + lot.loose.sum(train => pay_at_closing(train, player))
 }

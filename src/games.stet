@@ -32,25 +32,6 @@ spec fn turns_left(game: Game) -> Int {
   2 * (last_round - game.round) + if game.turn == :you { 2 } else { 1 }
 }
 
-// What the lot's own rules make of it, for the claims that say when a game applies them.
-spec fn after_move(lot: Lot, player: Player, move: Move) -> (Lot, Event?) fails lots.Refusal {
-  var after = lot
-  event = after.play(player, move)
-  (after, event)
-}
-
-spec fn after_roll(lot: Lot) -> (Lot, List<Event>) {
-  var after = lot
-  events = after.roll()
-  (after, events)
-}
-
-spec fn after_closing(lot: Lot) -> (Lot, List<Event>) {
-  var after = lot
-  events = after.close()
-  (after, events)
-}
-
 pub type OutOfMoves {}
 
 pub fn Game.new(take lot: Lot) -> Game {
@@ -96,8 +77,11 @@ pub fn Game.leader(self) -> Player? {
 pub fn Game.play(edit self, move: Move) -> Event? {
   claim terminates
   claim never panics
-  claim succeeds == (old @moves_left > 0 and after_move(old @lot, old @turn, move) succeeds)
-  claim if succeeds { (@lot, result) == after_move(old @lot, old @turn, move) }
+  claim succeeds == (old @moves_left > 0 and rules.after_move(old @lot, old @turn, move) succeeds)
+  claim if succeeds {
+    (@lot, result) == rules.after_move(old @lot, old @turn, move)
+  }
+
   claim if fails { identical(self, old self) } else { @moves_left == old @moves_left - 1 }
   claim @turn == old @turn and @round == old @round
   claim turns_left(self) == turns_left(old self)
@@ -119,10 +103,10 @@ pub fn Game.end_turn(edit self) -> List<Event> {
   claim if old @turn == :you {
     @round == old @round and @lot == old @lot and result.is_empty()
   } else if old @round < 16 {
-    (@lot, result) == after_roll(old @lot)
+    (@lot, result) == rules.after_roll(old @lot)
       and @round == if @lot.loose.is_empty() { old @round } else { old @round + 1 }
   } else {
-    @round == 16 and (@lot, result) == after_closing(old @lot)
+    @round == 16 and (@lot, result) == rules.after_closing(old @lot)
   }
 
   // A train that's too long stays so, until it's lost in the river.

@@ -218,6 +218,16 @@ pub fn Lot.play(edit self, player: Player, move: Move) -> Event? {
   none
 }
 
+// Makes the move on a copy. Returns none if the rules refuse it.
+pub fn Lot.try_move(self, player: Player, move: Move) -> Lot? {
+  claim (result is not none) == rules.allows(self, player, move)
+  claim if result is some(after) { after == rules.after_move(self, player, move).0 }
+
+  var next = self
+  _ = next.play(player, move) catch _ { return none }
+  next
+}
+
 // Every unattended train slides one square downhill, whichever way it faces. The lowest goes
 // first, so a train is never held up by one that's about to roll out of its way.
 pub fn Lot.roll(edit self) -> List<Event> {

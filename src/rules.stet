@@ -1,5 +1,5 @@
-// The rules of a move, of the slope and of closing time, as the claims in lots.stet state them.
-// None of this is built into the game, and it mustn't be merged with the code that it judges.
+// The rules of a move, of the slope, of closing time and of a best last turn, as the claims state
+// them. None of this is built into the game, and it mustn't be merged with the code that it judges.
 
 part proofs/closing, proofs/rolling
 
@@ -373,5 +373,71 @@ pub spec fn is_in_place(train: Train, place: Int, now: [Train]) -> Bool {
 pub spec fn is_still_too_long(train: Train, now: [Train]) -> Bool {
   any whole in now {
     whole.is_too_long() and any cart in whole.carts { cart.letter == train.carts[0].letter }
+  }
+}
+
+// What the lot's own methods make of it, which are proved to keep the rules above. These are for
+// the claims that say when a game applies them.
+pub spec fn after_move(lot: Lot, player: Player, move: Move) -> (Lot, Event?) fails lots.Refusal {
+  var after = lot
+  event = after.play(player, move)
+  (after, event)
+}
+
+pub spec fn after_roll(lot: Lot) -> (Lot, List<Event>) {
+  var after = lot
+  events = after.roll()
+  (after, events)
+}
+
+pub spec fn after_closing(lot: Lot) -> (Lot, List<Event>) {
+  var after = lot
+  events = after.close()
+  (after, events)
+}
+
+// Returns none if the rules refuse one of the moves. A spec function that calls itself can't use
+// `after_move`, so this uses `try_move`, which is proved to give the same lot.
+pub spec fn after_turn(lot: Lot, player: Player, moves: [Move]) -> Lot? {
+  move = moves.first() else return lot
+  after_turn(try lot.try_move(player, move), player, moves[1..])
+}
+
+// The player's money once the store has closed, as Lot.close is proved to leave it.
+pub spec fn final_money(lot: Lot, player: Player) -> Int {
+  money(lot, player) + lot.loose.sum(train => pay_at_closing(train, player))
+}
+
+pub spec fn final_lead(lot: Lot, player: Player) -> Int {
+  opaque
+  final_money(lot, player) - final_money(lot, player.rival())
+}
+
+// The player's lead if the store closes after these moves, or none if they aren't allowed.
+pub spec fn lead_after(lot: Lot, player: Player, moves_left: Int, moves: [Move]) -> Int? {
+  if moves.size > moves_left { return none }
+  final_lead(try after_turn(lot, player, moves), player)
+}
+
+// Whether these moves are allowed, and no others would give the player a bigger lead.
+pub spec fn is_best_turn(lot: Lot, player: Player, moves_left: Int, moves: [Move]) -> Bool {
+  lead_after(lot, player, moves_left, moves) is some(best) and every other: List<Move> {
+    if lead_after(lot, player, moves_left, other) is some(lead) { lead <= best }
+  }
+}
+
+// Whether these moves are allowed, and you'd have at least that lead after any reply to them.
+pub spec fn makes_sure_of(lot: Lot, moves_left: Int, moves: [Move], lead: Int) -> Bool {
+  reached = after_turn(lot, :you, moves) else return false
+  moves.size <= moves_left and every reply: List<Move> {
+    if lead_after(reached, :computer, 5, reply) is some(theirs) { -theirs >= lead }
+  }
+}
+
+// Whether these moves of yours make sure of a lead, and no others make sure of a bigger one.
+pub spec fn is_safest_turn(lot: Lot, moves_left: Int, moves: [Move]) -> Bool {
+  any lead: Int {
+    makes_sure_of(lot, moves_left, moves, lead)
+      and every other: List<Move> { not makes_sure_of(lot, moves_left, other, lead + 1) }
   }
 }

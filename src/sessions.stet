@@ -6,7 +6,7 @@ import ./games { Game }
 import ./lots { Move }
 import ./view
 
-const rules = """
+const help_text = """
   Return shopping carts for their deposits before they roll into the river.
 
   A turn has {games.moves_per_turn} moves. Type one or several on a line: `e e grab`, or just `eeg`.
@@ -51,7 +51,7 @@ pub fn Session.new(take game: Game, level: Level) -> Session {
 
 pub fn Session.is_over(self) -> Bool { @has_quit or @game.is_over() }
 
-pub fn Session.opening(self) -> List<Text> { [rules, ""] + @look() }
+pub fn Session.opening(self) -> List<Text> { [help_text, ""] + @look() }
 
 pub fn Session.respond(edit self, line: Str) -> List<Text> {
   command = commands.parse(line) catch bad { return [bad.message, view.prompt(@game)] }
@@ -59,7 +59,7 @@ pub fn Session.respond(edit self, line: Str) -> List<Text> {
     :play(moves, ends_turn) => @play(moves, ends_turn)
     :look => @look()
     :hint => ["Try: {@hint()}", view.prompt(@game)]
-    :help => [rules, view.prompt(@game)]
+    :help => [help_text, view.prompt(@game)]
     :quit => @quit()
   }
 }
