@@ -1,5 +1,8 @@
 // Round 16 is played exactly. Only closing time follows it, so each side plays for the biggest lead
-// once the store has closed, and every turn that the rules allow counts.
+// once the store has closed, and every turn that the rules allow counts. rules.stet says what a
+// best turn is, and proofs/endgame.stet has the reasons why this search finds one.
+
+part proofs/endgame
 
 import ./choices
 import ./games { Game }
@@ -61,16 +64,6 @@ pub fn safest_turn(lot: Lot, moves_left: Size) -> List<Move> {
   safest.moves
 }
 
-proof fn computer_may_pass(lot: Lot, moves_left: Int, turn: Turn) {
-  require rules.lead_after(lot, :you, moves_left, turn.moves) == turn.lead
-
-  claim not rules.makes_sure_of(lot, moves_left, turn.moves, turn.lead + 1)
-
-  if rules.after_turn(lot, :you, turn.moves) is some(reached) {
-    prove rules.lead_after(reached, :computer, 5, List<Move>()) == -turn.lead
-  }
-}
-
 // Whether the computer may make this reply, and it would leave you with no more than that lead.
 fn holds_you_to(lot: Lot, reply: [Move], lead: Int) -> Bool {
   claim if result and reply.size <= 5 {
@@ -89,10 +82,6 @@ fn best_turn(lot: Lot, player: Player, moves_left: Size) -> Turn {
     else panic("passing is always a turn")
 }
 
-spec fn has_turn(turns: [Turn], moves: [Move]) -> Bool {
-  any turn in turns { turn.moves == moves }
-}
-
 // Each turn's lead is the one that it would give if the store closed right after it.
 fn all_turns(lot: Lot, player: Player, moves_left: Size) -> List<Turn> {
   claim every turn in result {
@@ -108,32 +97,12 @@ fn all_turns(lot: Lot, player: Player, moves_left: Size) -> List<Turn> {
   first_moves = choices.moves_to_try(lot, player)
   for done, move in first_moves {
     invariant turns.size > 0 and turns[0].moves.is_empty()
-    invariant every moves: List<Move> {
-      if moves.size > 0 and first_moves[..done].has(moves[0]) {
-        rules.lead_after(lot, player, moves_left, moves) is none or has_turn(turns, moves)
-      }
-    }
+    invariant has_all_from(first_moves[..done], turns, lot, player, moves_left)
 
     next = lot.try_move(player, move) else continue
     rests = all_turns(next, player, moves_left - 1)
     more = rests.map(rest => Turn { moves: [move] + rest.moves, lead: rest.lead })
-    prove every rest in rests {
-      rules.lead_after(lot, player, moves_left, [move] + rest.moves) == rest.lead
-    }
-
-    prove every moves: List<Move> {
-      if rules.lead_after(lot, player, moves_left, moves) is not none
-          and moves.size > 0
-          and moves[0] == move {
-        has_turn(more, moves)
-      }
-    } by {
-      prove rules.lead_after(next, player, moves_left - 1, moves[1..]) is not none
-      if rests.find_where(rest => rest.moves == moves[1..]) is some(at) {
-        prove more[at].moves == moves
-      }
-    }
-
+    proof rests_make_turns(lot, player, moves_left, move, next, rests, more)
     turns.append(more)
   }
 
