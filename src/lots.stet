@@ -1,5 +1,7 @@
 // Everything that's in the parking lot, and the rules for moving it.
 
+part proofs/closing, proofs/rolling
+
 import ./grid { Area, Direction, Patch, Spot }
 import ./rules
 import ./trains { Player, Train }
@@ -310,17 +312,17 @@ pub fn Lot.roll(edit self) -> List<Event> {
     prove @loose[index] == rolling
     spec was = @loose
     event = @roll_train(index)
-    proof rules.step_settles_mover(rolling, was, @loose, events, event)
+    proof step_settles_mover(rolling, was, @loose, events, event)
     prove every earlier in 0..done {
-      rules.has_rolled(unattended[earlier], @loose, events + rules.events_of(event))
+      rules.has_rolled(unattended[earlier], @loose, events + events_of(event))
     } by {
-      rules.step_leaves_rolled(unattended[earlier], rolling, was, @loose, events, event)
+      step_leaves_rolled(unattended[earlier], rolling, was, @loose, events, event)
     }
 
     prove every train in old @loose {
       if train.is_held { rules.stays_put(train, @loose) }
     } by {
-      rules.step_leaves_in_place(train, rolling, was, @loose, event)
+      step_leaves_in_place(train, rolling, was, @loose, event)
     }
 
     if event is some(news) { events.push(news) }
@@ -357,7 +359,7 @@ pub fn Lot.close(edit self) -> List<Event> {
   prove rules.wheeled_by(@loose, :computer) == rules.wheeled_by(old @loose, :computer)
   theirs = @wheel_in(:computer)
   prove @loose == (old @loose).filter(train => not rules.is_wheeled_in(train)) by {
-    rules.both_wheel_in(old @loose)
+    both_wheel_in(old @loose)
   }
 
   prove rules.is_announced(old self, self, yours + theirs)
@@ -373,7 +375,7 @@ pub fn Lot.close(edit self) -> List<Event> {
   }
 
   events = yours + theirs + @roll_out()
-  proof rules.every_train_leaves(old @loose, events)
+  proof every_train_leaves(old @loose, events)
   events
 }
 
@@ -444,8 +446,8 @@ fn Lot.roll_train(edit self, index: Int) -> Event? {
   claim never panics
   claim @attendants == old @attendants
   claim every train in @loose { not train.is_held or (old @loose).has(train) }
-  claim rules.is_step((old @loose)[index], old @loose, @loose, result)
-  claim rules.is_announced(old self, self, rules.events_of(result))
+  claim is_step((old @loose)[index], old @loose, @loose, result)
+  claim rules.is_announced(old self, self, events_of(result))
   claim every player: Player {
     rules.money(self, player)
       == rules.money(old self, player) + rules.pay_from_roll((old @loose)[index], player)

@@ -1,8 +1,6 @@
 // The rules of a move, of the slope, of closing time and of a best last turn, as the claims state
 // them. None of this is built into the game, and it mustn't be merged with the code that it judges.
 
-part proofs/closing, proofs/rolling
-
 import ./grid { Direction, Patch, Spot }
 import ./lots { Event, Lot, Move }
 import ./trains { Player, Train }
@@ -313,23 +311,6 @@ pub spec fn is_accounted_for(train: Train, was: [Train], events: [Event]) -> Boo
 
 pub spec fn pay_from_roll(train: Train, player: Player) -> Int {
   if not train.is_held and is_on_bank(train) { pay_at_bank(train, player) } else { 0 }
-}
-
-// What rolling one train does, while the others stand still.
-pub spec fn is_step(train: Train, was: [Train], now: [Train], event: Event?) -> Bool {
-  match event {
-    some(:joined(behind, ahead)) => not is_on_bank(train)
-      and is_caused_by(train, :joined(behind, ahead))
-      and is_join(was, behind, ahead, now)
-    some(exit) => is_caused_by(train, exit)
-      and (every other in was { other == train or now.has(other) })
-      and every other in now { was.has(other) }
-    none => not is_on_bank(train)
-      and ((now == was and is_held_up(train, was))
-        or ((any moved in now { is_shifted(train, :south, moved) })
-          and (every other in was { other == train or now.has(other) })
-          and every other in now { was.has(other) or is_shifted(train, :south, other) }))
-  }
 }
 
 // Whether the first cart is nested right behind the second, in the lot, the bay or the river.

@@ -1,18 +1,35 @@
 // Why rolling the trains one at a time, lowest first, is right: a train's step settles what becomes
 // of it, and the later steps, of trains that are no lower, don't undo that.
-part of rules
+part of lots
 
-pub spec fn events_of(event: Event?) -> [Event] {
+spec fn events_of(event: Event?) -> [Event] {
   if event is some(news) { [news] } else { [] }
 }
 
-pub spec fn are_apart(group: [Train]) -> Bool {
+spec fn are_apart(group: [Train]) -> Bool {
   every one in group {
     every other in group { one == other or not one.patch().meets(other.patch()) }
   }
 }
 
-pub proof fn step_settles_mover(
+// What rolling one train does, while the others stand still.
+spec fn is_step(train: Train, was: [Train], now: [Train], event: Event?) -> Bool {
+  match event {
+    some(:joined(behind, ahead)) => not rules.is_on_bank(train)
+      and rules.is_caused_by(train, :joined(behind, ahead))
+      and rules.is_join(was, behind, ahead, now)
+    some(exit) => rules.is_caused_by(train, exit)
+      and (every other in was { other == train or now.has(other) })
+      and every other in now { was.has(other) }
+    none => not rules.is_on_bank(train)
+      and ((now == was and rules.is_held_up(train, was))
+        or ((any moved in now { rules.is_shifted(train, :south, moved) })
+          and (every other in was { other == train or now.has(other) })
+          and every other in now { was.has(other) or rules.is_shifted(train, :south, other) }))
+  }
+}
+
+proof fn step_settles_mover(
   mover: Train,
   was: [Train],
   now: [Train],
@@ -21,10 +38,10 @@ pub proof fn step_settles_mover(
 ) {
   require is_step(mover, was, now, event) and was.has(mover) and are_apart(now)
 
-  claim has_rolled(mover, now, events + events_of(event))
+  claim rules.has_rolled(mover, now, events + events_of(event))
 }
 
-pub proof fn step_leaves_in_place(
+proof fn step_leaves_in_place(
   train: Train,
   mover: Train,
   was: [Train],
@@ -32,12 +49,12 @@ pub proof fn step_leaves_in_place(
   event: Event?,
 ) {
   require is_step(mover, was, now, event) and not train.patch().meets(mover.patch())
-  require stays_put(train, was)
+  require rules.stays_put(train, was)
 
-  claim stays_put(train, now)
+  claim rules.stays_put(train, now)
 }
 
-pub proof fn step_leaves_rolled(
+proof fn step_leaves_rolled(
   train: Train,
   mover: Train,
   was: [Train],
@@ -46,7 +63,7 @@ pub proof fn step_leaves_rolled(
   event: Event?,
 ) {
   require is_step(mover, was, now, event) and not train.patch().meets(mover.patch())
-  require mover.patch().bottom <= train.patch().bottom and has_rolled(train, was, events)
+  require mover.patch().bottom <= train.patch().bottom and rules.has_rolled(train, was, events)
 
-  claim has_rolled(train, now, events + events_of(event))
+  claim rules.has_rolled(train, now, events + events_of(event))
 }
