@@ -262,69 +262,17 @@ pub fn Lot.roll(edit self) -> List<Event> {
         + (old @loose).sum(train => rules.pay_from_roll(train, player))
   }
 
-  var unattended = @loose.filter(train => not train.is_held), events = List<Event>()
-  prove every train in unattended { train.patch().is_paved() }
-  unattended.sort_by(train => rolling_order(train))
-
-  // The queue has each unattended train once, and none comes before a lower one.
-  prove every rolling in unattended { (old @loose).has(rolling) and not rolling.is_held }
-  prove every train in old @loose { train.is_held or unattended.has(train) }
-  prove every one in 0..unattended.size {
-    every other in 0..unattended.size {
-      one == other or not unattended[one].patch().meets(unattended[other].patch())
-    }
-  }
-
-  prove every one in 0..unattended.size {
-    every other in one..unattended.size {
-      unattended[one].patch().bottom >= unattended[other].patch().bottom
-    }
-  }
-
-  prove every player: Player {
-    unattended.sum(train => rules.pay_from_roll(train, player))
-      == (old @loose).sum(train => rules.pay_from_roll(train, player))
-  }
-
-  for done, rolling in unattended {
-    // The trains that wait are where they were, and the claims hold of those that are done.
-    invariant every train in @loose { not train.is_held or (old @loose).has(train) }
-    invariant every later in done..unattended.size { @loose.has(unattended[later]) }
-    invariant every earlier in 0..done { rules.has_rolled(unattended[earlier], @loose, events) }
-    invariant every train in old @loose {
-      not train.is_held or rules.has_stayed(train, @loose, events)
-    }
-
-    invariant every train in @loose { rules.is_accounted_for(train, old @loose, events) }
-    invariant every event in events {
-      any train in old @loose { not train.is_held and rules.is_caused_by(train, event) }
-    }
-
-    invariant rules.is_announced(old self, self, events)
-    invariant every player: Player {
-      rules.money(self, player)
-        == rules.money(old self, player)
-          + unattended[..done].sum(train => rules.pay_from_roll(train, player))
-    }
+  queue = rolling_queue(self)
+  var events = List<Event>()
+  for done, rolling in queue {
+    invariant is_rolled_up_to(done, queue, old self, self, events)
 
     index = @loose.find_where(train => train.rear == rolling.rear)
       else panic("a train stays where it is until it's its turn to roll")
     prove @loose[index] == rolling
-    spec was = @loose
+    spec was = self
     event = @roll_train(index)
-    proof step_settles_mover(rolling, was, @loose, events, event)
-    prove every earlier in 0..done {
-      rules.has_rolled(unattended[earlier], @loose, events + events_of(event))
-    } by {
-      step_leaves_rolled(unattended[earlier], rolling, was, @loose, events, event)
-    }
-
-    prove every train in old @loose {
-      if train.is_held { rules.stays_put(train, @loose) }
-    } by {
-      step_leaves_in_place(train, rolling, was, @loose, event)
-    }
-
+    proof step_rolls_one_more(done, queue, old self, was, self, events, event)
     if event is some(news) { events.push(news) }
   }
 
@@ -430,6 +378,35 @@ fn Lot.roll_out(edit self) -> List<Event> {
   }
 
   events
+}
+
+// The unattended trains, in the order that they roll.
+fn rolling_queue(lot: Lot) -> List<Train> {
+  claim terminates
+  claim never panics
+  claim is_queue_of(lot.loose, result)
+
+  var queue = lot.loose.filter(train => not train.is_held)
+  prove every train in queue { train.patch().is_paved() }
+  queue.sort_by(train => rolling_order(train))
+  prove every train in queue { lot.loose.has(train) and not train.is_held }
+  prove every train in lot.loose { train.is_held or queue.has(train) }
+  prove every one in 0..queue.size {
+    every other in 0..queue.size {
+      one == other or not queue[one].patch().meets(queue[other].patch())
+    }
+  }
+
+  prove every one in 0..queue.size {
+    every other in one..queue.size { queue[one].patch().bottom >= queue[other].patch().bottom }
+  }
+
+  prove every player: Player {
+    queue.sum(train => rules.pay_from_roll(train, player))
+      == lot.loose.sum(train => rules.pay_from_roll(train, player))
+  }
+
+  queue
 }
 
 // The lowest comes first, and then the one that's furthest west.

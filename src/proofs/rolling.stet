@@ -12,6 +12,47 @@ spec fn are_apart(group: [Train]) -> Bool {
   }
 }
 
+// Whether the queue has each unattended train once, none comes before a lower one, and it leaves
+// out no train that the roll pays for.
+spec fn is_queue_of(loose: [Train], queue: [Train]) -> Bool {
+  (every train in queue { loose.has(train) and not train.is_held })
+    and (every train in loose { train.is_held or queue.has(train) })
+    and (every one in 0..queue.size {
+      every other in 0..queue.size {
+        one == other or not queue[one].patch().meets(queue[other].patch())
+      }
+    })
+    and (every one in 0..queue.size {
+      every other in one..queue.size { queue[one].patch().bottom >= queue[other].patch().bottom }
+    })
+    and every player: Player {
+      queue.sum(train => rules.pay_from_roll(train, player))
+        == loose.sum(train => rules.pay_from_roll(train, player))
+    }
+}
+
+// Whether the claims of `Lot.roll` hold of the first so many trains in the queue, and the trains
+// that wait are where they were.
+spec fn is_rolled_up_to(done: Int, queue: [Train], start: Lot, now: Lot, events: [Event]) -> Bool {
+  0 <= done <= queue.size
+    and (every train in now.loose { not train.is_held or start.loose.has(train) })
+    and (every later in done..queue.size { now.loose.has(queue[later]) })
+    and (every earlier in 0..done { rules.has_rolled(queue[earlier], now.loose, events) })
+    and (every train in start.loose {
+      not train.is_held or rules.has_stayed(train, now.loose, events)
+    })
+    and (every train in now.loose { rules.is_accounted_for(train, start.loose, events) })
+    and (every event in events {
+      any train in start.loose { not train.is_held and rules.is_caused_by(train, event) }
+    })
+    and rules.is_announced(start, now, events)
+    and every player: Player {
+      rules.money(now, player)
+        == rules.money(start, player)
+          + queue[..done].sum(train => rules.pay_from_roll(train, player))
+    }
+}
+
 // What rolling one train does, while the others stand still.
 spec fn is_step(train: Train, was: [Train], now: [Train], event: Event?) -> Bool {
   match event {
@@ -27,6 +68,52 @@ spec fn is_step(train: Train, was: [Train], now: [Train], event: Event?) -> Bool
           and (every other in was { other == train or now.has(other) })
           and every other in now { was.has(other) or rules.is_shifted(train, :south, other) }))
   }
+}
+
+proof fn step_rolls_one_more(
+  done: Int,
+  queue: [Train],
+  start: Lot,
+  was: Lot,
+  now: Lot,
+  events: [Event],
+  event: Event?,
+) {
+  require 0 <= done < queue.size and is_queue_of(start.loose, queue)
+  require is_rolled_up_to(done, queue, start, was, events)
+  require every train in now.loose { not train.is_held or was.loose.has(train) }
+  require is_step(queue[done], was.loose, now.loose, event)
+  require rules.is_announced(was, now, events_of(event))
+  require every player: Player {
+    rules.money(now, player) == rules.money(was, player) + rules.pay_from_roll(queue[done], player)
+  }
+
+  claim is_rolled_up_to(done + 1, queue, start, now, events + events_of(event))
+
+  spec mover = queue[done]
+  spec news = events + events_of(event)
+  step_settles_mover(mover, was.loose, now.loose, events, event)
+  prove every earlier in 0..done { rules.has_rolled(queue[earlier], now.loose, news) } by {
+    step_leaves_rolled(queue[earlier], mover, was.loose, now.loose, events, event)
+  }
+
+  prove every train in start.loose {
+    if train.is_held { rules.stays_put(train, now.loose) }
+  } by {
+    step_leaves_in_place(train, mover, was.loose, now.loose, event)
+  }
+
+  prove every later in done + 1..queue.size { now.loose.has(queue[later]) }
+  prove every train in start.loose {
+    not train.is_held or rules.has_stayed(train, now.loose, news)
+  }
+
+  prove every train in now.loose { rules.is_accounted_for(train, start.loose, news) }
+  prove every caused in news {
+    any train in start.loose { not train.is_held and rules.is_caused_by(train, caused) }
+  }
+
+  prove rules.is_announced(start, now, news)
 }
 
 proof fn step_settles_mover(
