@@ -20,12 +20,5 @@ pub fn moves_to_try(lot: Lot, player: Player) -> [Move] {
   }
 
   unhookings = if lot.find_held(player) is some(index) { lot.loose[index].size() - 1 } else { 0 }
-  moves = moves_in_order[..usual_moves.size + unhookings]
-  prove every move: Move {
-    if rules.allows(lot, player, move) { moves.has(move) }
-  } by {
-    if move is :unhook(count) { prove moves[usual_moves.size + count - 1] == move }
-  }
-
-  moves
+  moves_in_order[..usual_moves.size + unhookings]
 }

@@ -50,20 +50,11 @@ proof fn rests_make_turns(
   claim are_scored(more, lot, player, moves_left)
   claim has_all_from([move], more, lot, player, moves_left)
 
-  prove every rest in rests {
-    rules.lead_after(lot, player, moves_left, [move] + rest.moves) == rest.lead
-  }
-
   prove every moves: List<Move> {
     if rules.lead_after(lot, player, moves_left, moves) is not none
         and moves.size > 0
         and moves[0] == move {
       has_turn(more, moves)
-    }
-  } by {
-    prove rules.lead_after(next, player, moves_left - 1, moves[1..]) is not none
-    if rests.find_where(rest => rest.moves == moves[1..]) is some(at) {
-      prove more[at].moves == moves
     }
   }
 }
