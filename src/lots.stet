@@ -389,23 +389,7 @@ fn rolling_queue(lot: Lot) -> List<Train> {
   var queue = lot.loose.filter(train => not train.is_held)
   prove every train in queue { train.patch().is_paved() }
   queue.sort_by(train => rolling_order(train))
-  prove every train in queue { lot.loose.has(train) and not train.is_held }
-  prove every train in lot.loose { train.is_held or queue.has(train) }
-  prove every one in 0..queue.size {
-    every other in 0..queue.size {
-      one == other or not queue[one].patch().meets(queue[other].patch())
-    }
-  }
-
-  prove every one in 0..queue.size {
-    every other in one..queue.size { queue[one].patch().bottom >= queue[other].patch().bottom }
-  }
-
-  prove every player: Player {
-    queue.sum(train => rules.pay_from_roll(train, player))
-      == lot.loose.sum(train => rules.pay_from_roll(train, player))
-  }
-
+  proof sorting_makes_queue(lot, queue)
   queue
 }
 

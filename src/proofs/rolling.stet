@@ -12,6 +12,12 @@ spec fn are_apart(group: [Train]) -> Bool {
   }
 }
 
+spec fn is_lowest_first(queue: [Train]) -> Bool {
+  every one in 0..queue.size {
+    every other in one..queue.size { queue[one].patch().bottom >= queue[other].patch().bottom }
+  }
+}
+
 // Whether the queue has each unattended train once, none comes before a lower one, and it leaves
 // out no train that the roll pays for.
 spec fn is_queue_of(loose: [Train], queue: [Train]) -> Bool {
@@ -22,9 +28,7 @@ spec fn is_queue_of(loose: [Train], queue: [Train]) -> Bool {
         one == other or not queue[one].patch().meets(queue[other].patch())
       }
     })
-    and (every one in 0..queue.size {
-      every other in one..queue.size { queue[one].patch().bottom >= queue[other].patch().bottom }
-    })
+    and is_lowest_first(queue)
     and every player: Player {
       queue.sum(train => rules.pay_from_roll(train, player))
         == loose.sum(train => rules.pay_from_roll(train, player))
@@ -67,6 +71,26 @@ spec fn is_step(train: Train, was: [Train], now: [Train], event: Event?) -> Bool
         or ((any moved in now { rules.is_shifted(train, :south, moved) })
           and (every other in was { other == train or now.has(other) })
           and every other in now { was.has(other) or rules.is_shifted(train, :south, other) }))
+  }
+}
+
+proof fn sorting_makes_queue(lot: Lot, queue: [Train]) {
+  require is_permutation(queue, lot.loose.filter(train => not train.is_held))
+  require is_lowest_first(queue)
+
+  claim is_queue_of(lot.loose, queue)
+
+  prove every train in queue { lot.loose.has(train) and not train.is_held }
+  prove every train in lot.loose { train.is_held or queue.has(train) }
+  prove every one in 0..queue.size {
+    every other in 0..queue.size {
+      one == other or not queue[one].patch().meets(queue[other].patch())
+    }
+  }
+
+  prove every player: Player {
+    queue.sum(train => rules.pay_from_roll(train, player))
+      == lot.loose.sum(train => rules.pay_from_roll(train, player))
   }
 }
 
