@@ -1,5 +1,5 @@
 import random
-import ./helpers { at, can_be_returned, held, lot_of, rear_squares, released, stray }
+import ./helpers { at, can_be_returned, every_move, held, lot_of, rear_squares, released, stray }
 
 fn play_turn(edit game: Game, level: Level) {
   for move in choose_moves(game, level) { _ = game.play(move) }
@@ -265,10 +265,6 @@ fn final_lead(game: Game, player: Player) -> Int {
   while not ended.is_over() { _ = ended.end_turn() }
   ended.lot.earnings(player) - ended.lot.earnings(player.rival())
 }
-
-// No train has more than twelve carts, since it has to fit in the lot.
-const every_move: List<Move> = [:grab, :release, :go(:north), :go(:east), :go(:south), :go(:west)]
-  + List.filled_by(12, count => Move.unhook(count))
 
 // Whether whoever has the turn in the last round can be sure to end the game with at least this
 // lead. It tries every move on the game itself, and takes none of the computer's shortcuts.

@@ -1,7 +1,7 @@
 // Short ways to set up a position, and to find out what can come of one.
 
 import ./grid { Direction, Spot }
-import ./lots { Attendants, Lot }
+import ./lots { Attendants, Lot, Move }
 import ./trains { Player, Train }
 
 pub fn at(column: Int, row: Int) -> Spot { Spot { column, row } }
@@ -31,6 +31,17 @@ pub fn lot_of(loose: [Train]) -> Lot {
   computer = loose.first_where(train => train.is_held_by(:computer))?.rear else at(8, 0)
   Lot.new(loose, Attendants { you, computer })
 }
+
+// Every move, with these counts for unhooking. The tests don't use the searches' own list, since a
+// move that was left out of that would then be left out of both.
+pub fn moves_with_counts(fewest: Int, most: Int) -> List<Move> {
+  others: List<Move> = [:grab, :release, :go(:north), :go(:east), :go(:south), :go(:west)]
+  others + List.filled_by(most - fewest + 1, n => Move.unhook(fewest + n))
+}
+
+// A train has to fit in the lot, so it has twelve carts at most, and keeps one. 0 is always
+// refused.
+pub const every_move: List<Move> = moves_with_counts(0, 11)
 
 // Whether any moves would return a held train without unhooking it, with no other cart in the lot.
 pub fn can_be_returned(train: Train) -> Bool {

@@ -5,6 +5,7 @@ import random
 import ./computer
 import ./games { Game }
 import ./grid { Direction }
+import ./helpers { every_move, moves_with_counts }
 import ./lots { Move }
 import ./trains { Player }
 
@@ -229,8 +230,9 @@ fn observe(game: Game) -> Model {
   }.tidied()
 }
 
-const all_moves: List<Move> = [:grab, :release, :go(:north), :go(:east), :go(:south), :go(:west)]
-  + List.filled_by(5, count => Move.unhook(count))
+// A turn at random is drawn from these. Few trains have over five carts, so with higher counts it
+// would be mostly refusals.
+const random_moves: List<Move> = moves_with_counts(0, 4)
 
 // Makes a move in both, and returns what the game says happened.
 fn play_both(edit game: Game, edit model: Model, move: Move) -> lots.Event? {
@@ -264,13 +266,13 @@ test "whole games agree with the plain rules, for every move that could be tried
     var game = games.deal(seed), model = observe(game), rng = random.new(seed)
     for turn in 1..=32 {
       moves = if rng.chance(0.25) {
-        List.filled_by(5, _ => all_moves[rng.below(all_moves.size)])
+        List.filled_by(5, _ => random_moves[rng.below(random_moves.size)])
       } else {
         computer.choose_moves(game, :easy)
       }
 
       for move in moves {
-        for other in all_moves {
+        for other in every_move {
           var game_aside = copy game, model_aside = copy model
           _ = play_both(edit game_aside, edit model_aside, other)
         }

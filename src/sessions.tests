@@ -1,5 +1,5 @@
 import random
-import ./helpers { at, held, lot_of, released, stray }
+import ./helpers { at, held, lot_of, moves_with_counts, released, stray }
 import ./trains { Train }
 
 fn session_with(loose: [Train]) -> Session { Session.new(Game.new(lot_of(loose)), :easy) }
@@ -197,14 +197,15 @@ fn type_and_check(edit session: Session, moves: [Move], passes: Bool) -> Bool {
 test "in whole games, a line is played in full or not at all, and all that happens is announced" {
   set_time_limit(120s)
   seed = each(0..10)
-  any_move: List<Move> =
-    [:grab, :release, :go(:north), :go(:east), :go(:south), :go(:west)] + [:unhook(1), :unhook(2)]
+
+  // One refusal takes back the whole line, so the counts are those that a short train allows.
+  random_moves = moves_with_counts(1, 2)
   var session = Session.new(games.deal(seed), :easy), rng = random.new(seed), refused = 0
   while not session.is_over() {
     // A few good moves, and then up to two that may be refused.
     var moves = computer.choose_moves(session.game, :easy)
     moves.truncate(1 + rng.below(5))
-    for _ in 0..rng.below(3) { moves.push(any_move[rng.below(any_move.size)]) }
+    for _ in 0..rng.below(3) { moves.push(random_moves[rng.below(random_moves.size)]) }
     if not type_and_check(edit session, moves, moves.is_empty() or rng.chance(0.2)) { refused += 1 }
   }
 
