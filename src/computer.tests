@@ -1,4 +1,5 @@
 import random
+import ./drawn_lots { contested_lot, crowded_lot }
 import ./helpers { at, can_be_returned, every_move, held, lot_of, rear_squares, released, stray }
 
 fn play_turn(edit game: Game, level: Level) {
@@ -183,28 +184,12 @@ test "it doesn't get stuck near the bank with carts resting on its train" {
   expect game.is_over() and game.lot.earnings(:computer) >= 10
 }
 
-// The computer holds a train of up to eight carts, and shorter strays are strewn all over the lot.
-fn crowded_lot(seed: Int) -> Lot {
-  var rng = random.new(seed), loose = List<Train>(), letters = "ABCDEFGHIJKLMNOP"[..]
-  while not letters.is_empty() {
-    size = min(1 + rng.below(if loose.is_empty() { 8 } else { 3 }), letters.size)
-    facing = Direction.all[rng.below(Direction.all.size)]
-    squares = rear_squares(size, facing)
-    train = stray(letters[..size], squares[rng.below(squares.size)], facing)
-    if loose.any(other => other.area().overlaps(train.area())) { continue }
-    loose.push(if loose.is_empty() { train.grabbed(:computer) } else { train })
-    letters = letters[size..]
-  }
-
-  lot_of(loose)
-}
-
 // If you only pass, a position that comes back will keep coming back until closing time.
 fn expect_no_stall(lot: Lot) { _ = earnings_alone(Game.new(lot), :computer, :easy) }
 
 test "unopposed in a crowded lot, it never stands still or goes in circles" {
   set_time_limit(120s)
-  expect_no_stall(crowded_lot(each(0..200)))
+  expect_no_stall(crowded_lot(each(0..200), :computer))
 }
 
 test "it doesn't hold its train still just to prop up another that it never fetches" {
@@ -287,33 +272,6 @@ fn can_be_sure_of(game: Game, lead: Int) -> Bool {
   false
 }
 
-// Up to five trains close together, so that captures are common. The attendants stand on the first
-// two, and usually hold them.
-fn contested_lot(seed: Int) -> Lot {
-  var rng = random.new(seed), loose = List<Train>(), letters = "ABCDEFGHIJKLMNOP"[..]
-  center = at(2 + rng.below(5), 2 + rng.below(8))
-  count = 2 + rng.below(4)
-  while loose.size < count and not letters.is_empty() {
-    size = min(1 + rng.below(if loose.size < 2 { 7 } else { 3 }), letters.size)
-    rear = at(center.column - 2 + rng.below(5), center.row - 2 + rng.below(5))
-    var train = stray(letters[..size], rear, Direction.all[rng.below(Direction.all.size)])
-    if not train.area().is_in_lot() { continue }
-    if loose.any(other => other.area().overlaps(train.area())) { continue }
-    if Player.all.get(loose.size) is some(player) {
-      train = if rng.chance(0.85) {
-        train.grabbed(player)
-      } else {
-        train.grabbed(player).released()
-      }
-    }
-
-    loose.push(train)
-    letters = letters[size..]
-  }
-
-  Lot.new(loose, lots.Attendants { you: loose[0].rear, computer: loose[1].rear })
-}
-
 fn expect_best_turn(start: Game, level: Level) {
   var game = copy start
   play_turn(edit game, level)
@@ -356,11 +314,6 @@ test "no other last turn would make sure of a bigger lead than the hint, even in
 test "in a crowded lot too, no other last turn would end the game with a better lead" {
   set_time_limit(240s)
   (player, level) = each((Player.computer, Level.easy), (:computer, :hard), (:you, :hard))
-  loose = crowded_lot(each(0..100)).loose.map(train => {
-    letters = train.carts.map(cart => "{cart.letter}").join("")
-    if train.is_held { held(player, letters, train.rear, train.facing) } else { train }
-  })
-
-  game = last_turn(lot_of(loose), player)
+  game = last_turn(crowded_lot(each(0..100), player), player)
   if player == :you { expect_safest_hint(game) } else { expect_best_turn(game, level) }
 }
