@@ -1,11 +1,7 @@
 import random
+import ./computer_helpers { expect_no_stall, play_solo, play_turn }
 import ./drawn_lots { contested_lot, crowded_lot }
 import ./helpers { at, can_be_returned, every_move, held, lot_of, rear_squares, released, stray }
-
-fn play_turn(edit game: Game, level: Level) {
-  for move in choose_moves(game, level) { _ = game.play(move) }
-  _ = game.end_turn()
-}
 
 // Plays the computer's first turn, after which the carts roll once.
 fn after_its_turn(loose: [Train], level: Level) -> Lot {
@@ -48,76 +44,53 @@ test "the hard level doesn't leave a train where you can take it" {
   expect lot.earnings(:computer) == 10
 }
 
-// Plays a lot to its end against an attendant who never moves.
-fn unopposed(seed: Int) -> Game {
-  var game = games.deal(seed)
-  while not game.is_over() {
-    _ = game.end_turn()
-    play_turn(edit game, :easy)
-  }
-
-  game
-}
-
 test "unopposed on lots 0 to 9, it finishes well before closing time" {
-  game = unopposed(each(0..10))
-  expect game.round <= 14 and game.lot.earnings(:computer) >= 10
+  solo = play_solo(games.deal(each(0..10)), :computer, :easy)
+  expect solo.game.round <= 14 and solo.earnings >= 10
 }
 
 test "unopposed on the first hundred lots, it earns well and loses no train of six or more" {
   set_time_limit(120s)
   seed = each(0..100)
-  lot = unopposed(seed).lot
-  expect not lot.lost.any(train => train.owner() == :computer and train.size() >= 6)
+  solo = play_solo(games.deal(seed), :computer, :easy)
+  expect not solo.game.lot.lost.any(train => train.owner() == :computer and train.size() >= 6)
 
   // On lot 81 it gives up a train of five, and makes do with smaller ones.
-  expect lot.earnings(:computer) >= if seed == 81 { 7 } else { 10 }
+  expect solo.earnings >= if seed == 81 { 7 } else { 10 }
 }
 
 // slow/passing.py compares the levels on all two hundred lots.
 test "unopposed from lot 1000 on, easy earns $3,800 on two hundred lots, and hard does better" {
   set_time_limit(240s)
-  easy = List.filled_by(200, n => earnings_alone(games.deal(1000 + n), :computer, :easy))
-  hard = List.filled_by(10, n => earnings_alone(games.deal(1000 + n), :computer, :hard))
-  expect easy.sum() >= 3800 and hard.sum() > easy[..10].sum()
-}
-
-// Plays to the end while the rival only passes, and returns what the player earns. A position
-// mustn't come back, and no two carts may be unhooked from each other twice.
-fn earnings_alone(start: Game, player: Player, level: Level) -> Int {
-  var game = copy start, seen = Set<Lot>(), partings = Set<(Char, Char)>()
-  while not game.is_over() {
-    if game.turn == player {
-      expect seen.add(game.lot)
-      for move in choose_moves(game, level) {
-        if game.play(move) is some(:unhooked(behind, ahead)) {
-          expect partings.add((behind.carts[behind.size() - 1].letter, ahead.carts[0].letter))
-        }
-      }
-    }
-
-    _ = game.end_turn()
-  }
-
-  game.lot.earnings(player)
+  easy = List.filled_by(200, n => play_solo(games.deal(1000 + n), :computer, :easy))
+  hard = List.filled_by(10, n => play_solo(games.deal(1000 + n), :computer, :hard))
+  for solo in easy + hard { expect_no_stall(solo) }
+  expect easy.sum(solo => solo.earnings) >= 3800
+  expect hard.sum(solo => solo.earnings) > easy[..10].sum(solo => solo.earnings)
 }
 
 test "it splits a train of six and brings it home, and so do the hints" {
   player = each(Player.all)
   var game = Game.new(lot_of([held(player, "ABCDEF", at(1, 3), :east)]))
   while game.round < 3 { _ = game.end_turn() }
-  expect earnings_alone(game, player, each(Level.all)) >= 12
+  solo = play_solo(game, player, each(Level.all))
+  expect_no_stall(solo)
+  expect solo.earnings >= 12
 }
 
 test "it and the hints make a train that's too long, where splitting it another way pays more" {
   player = each(Player.all)
   lot = lot_of([held(player, "ABC", at(1, 4), :east), stray("DEF", at(4, 4), :east)])
-  expect earnings_alone(Game.new(lot), player, each(Level.all)) >= 15  // Apart, they pay $12.
+  solo = play_solo(Game.new(lot), player, each(Level.all))
+  expect_no_stall(solo)
+  expect solo.earnings >= 15  // Apart, they pay $12.
 }
 
 test "it goes to fetch a train that's too long" {
   train = each(stray("ABCDEF", at(1, 0), :east), released(:computer, "ABCDEFG", at(2, 0), :south))
-  expect earnings_alone(Game.new(lot_of([train])), :computer, each(Level.all)) >= 15
+  solo = play_solo(Game.new(lot_of([train])), :computer, each(Level.all))
+  expect_no_stall(solo)
+  expect solo.earnings >= 15
 }
 
 test "it saves something of every train that's too long, wherever it holds one" {
@@ -125,7 +98,9 @@ test "it saves something of every train that's too long, wherever it holds one" 
   (size, facing) = (each(6..=grid.height), each(Direction.all))
   for rear in rear_squares(size, facing) {
     lot = lot_of([held(:computer, "ABCDEFGHIJKL"[..size], rear, facing)])
-    expect earnings_alone(Game.new(lot), :computer, :easy) >= 10
+    solo = play_solo(Game.new(lot), :computer, :easy)
+    expect_no_stall(solo)
+    expect solo.earnings >= 10
   }
 }
 
@@ -137,7 +112,9 @@ test "while it waits for room to turn, it doesn't keep rejoining what it has unh
     stray("LMN", at(0, 6), :south),
   ])
 
-  expect earnings_alone(Game.new(lot), :computer, each(Level.all)) >= 15
+  solo = play_solo(Game.new(lot), :computer, each(Level.all))
+  expect_no_stall(solo)
+  expect solo.earnings >= 15
 }
 
 type Length = Int where 1 <= it <= 9
@@ -159,45 +136,38 @@ test "it's paid for a train that can be returned, and never stands holding one t
     loose.push(stray("ABCDEFGHI"[size..size_if_joined], rear.toward(facing, size), facing))
   }
 
-  var game = Game.new(lot_of(loose))
-  while not game.is_over() {
-    _ = game.end_turn()
-    before = game.lot.loose
-    play_turn(edit game, level)
+  solo = play_solo(Game.new(lot_of(loose)), :computer, level)
+  for turn in 1..solo.positions.size {
+    (before, after) = (solo.positions[turn - 1], solo.positions[turn])
 
     // It may spend a turn grabbing, making or moving one that it has yet to unhook.
-    if game.lot.find_held(:computer) is some(index) and before.has(game.lot.loose[index]) {
-      expect can_be_returned(game.lot.loose[index])
+    if after.find_held(:computer) is some(index) and before.loose.has(after.loose[index]) {
+      expect can_be_returned(after.loose[index])
     }
   }
 
-  expect game.lot.earnings(:computer) >= if can_be_returned(train) { train.worth() } else { 10 }
+  expect solo.earnings >= if can_be_returned(train) { train.worth() } else { 10 }
 }
 
 test "it doesn't get stuck near the bank with carts resting on its train" {
-  var game = games.deal(each(163, 307, 507))
-  for _ in 1..games.last_round {
-    _ = game.end_turn()
-    play_turn(edit game, :easy)
-  }
-
-  expect game.is_over() and game.lot.earnings(:computer) >= 10
+  solo = play_solo(games.deal(each(163, 307, 507)), :computer, :easy)
+  expect solo.game.round < games.last_round and solo.earnings >= 10
 }
-
-// If you only pass, a position that comes back will keep coming back until closing time.
-fn expect_no_stall(lot: Lot) { _ = earnings_alone(Game.new(lot), :computer, :easy) }
 
 test "unopposed in a crowded lot, it never stands still or goes in circles" {
   set_time_limit(120s)
-  expect_no_stall(crowded_lot(each(0..200), :computer))
+  lot = crowded_lot(each(0..200), :computer)
+  expect_no_stall(play_solo(Game.new(lot), :computer, :easy))
 }
 
 test "it doesn't hold its train still just to prop up another that it never fetches" {
-  expect_no_stall(lot_of([
+  lot = lot_of([
     held(:computer, "KLM", at(5, 9), :east),
     released(:computer, "ABCP", at(7, 8), :north),
     stray("DE", at(6, 4), :east),
-  ]))
+  ])
+
+  expect_no_stall(play_solo(Game.new(lot), :computer, :easy))
 }
 
 test "the hard level outearns the easy one, from either seat" {
@@ -231,7 +201,9 @@ test "in the last round, it and the hints join their own trains, even if they're
     stray("E", at(1, 2), :north),
   ])
 
-  expect earnings_alone(last_turn(lot, player), player, each(Level.all)) == 10
+  solo = play_solo(last_turn(lot, player), player, each(Level.all))
+  expect_no_stall(solo)
+  expect solo.earnings == 10
 }
 
 test "in the last round, it and the hints unhook a train that's too long, and wheel in five" {
@@ -241,7 +213,9 @@ test "in the last round, it and the hints unhook a train that's too long, and wh
     [held(player, "ABC", at(0, 11), :east), released(player, "DEF", at(3, 11), :east)],
   )
 
-  expect earnings_alone(last_turn(lot_of(loose), player), player, each(Level.all)) == 15
+  solo = play_solo(last_turn(lot_of(loose), player), player, each(Level.all))
+  expect_no_stall(solo)
+  expect solo.earnings == 15
 }
 
 // How far ahead the player ends up if nobody makes another move in the last round.
