@@ -1,11 +1,13 @@
 import random
 import ./computer_helpers { expect_no_stall, play_solo, play_turn }
 import ./drawn_lots { contested_lot, crowded_lot }
-import ./helpers { at, can_be_returned, every_move, held, lot_of, rear_squares, released, stray }
+import ./helpers {
+  at, can_be_returned, every_move, first_round_of, held, lot_of, rear_squares, released, stray,
+}
 
 // Plays the computer's first turn, after which the carts roll once.
 fn after_its_turn(loose: [Train], level: Level) -> Lot {
-  var game = Game.new(lot_of(loose))
+  var game = first_round_of(loose)
   _ = game.end_turn()
   play_turn(edit game, level)
   game.lot
@@ -71,7 +73,7 @@ test "unopposed from lot 1000 on, easy earns $3,800 on two hundred lots, and har
 
 test "it splits a train of six and brings it home, and so do the hints" {
   player = each(Player.all)
-  var game = Game.new(lot_of([held(player, "ABCDEF", at(1, 3), :east)]))
+  var game = first_round_of([held(player, "ABCDEF", at(1, 3), :east)])
   while game.round < 3 { _ = game.end_turn() }
   solo = play_solo(game, player, each(Level.all))
   expect_no_stall(solo)
@@ -88,7 +90,7 @@ test "it and the hints make a train that's too long, where splitting it another 
 
 test "it goes to fetch a train that's too long" {
   train = each(stray("ABCDEF", at(1, 0), :east), released(:computer, "ABCDEFG", at(2, 0), :south))
-  solo = play_solo(Game.new(lot_of([train])), :computer, each(Level.all))
+  solo = play_solo(first_round_of([train]), :computer, each(Level.all))
   expect_no_stall(solo)
   expect solo.earnings >= 15
 }
@@ -136,7 +138,7 @@ test "it's paid for a train that can be returned, and never stands holding one t
     loose.push(stray("ABCDEFGHI"[size..size_if_joined], rear.toward(facing, size), facing))
   }
 
-  solo = play_solo(Game.new(lot_of(loose)), :computer, level)
+  solo = play_solo(first_round_of(loose), :computer, level)
   for turn in 1..solo.positions.size {
     (before, after) = (solo.positions[turn - 1], solo.positions[turn])
 

@@ -1,4 +1,4 @@
-import ./helpers { at, held, lot_of, stray }
+import ./helpers { at, first_round_of, held, stray }
 
 test "a deal is sixteen strays on squares of their own" (seed: Int) {
   lot = deal(seed).lot
@@ -8,7 +8,7 @@ test "a deal is sixteen strays on squares of their own" (seed: Int) {
 }
 
 test "a turn has five moves, and a refused one isn't counted" {
-  var game = Game.new(lot_of([stray("A", at(4, 4), :east)]))
+  var game = first_round_of([stray("A", at(4, 4), :east)])
   expect game.play(:grab) fails lots.Refusal(_)
   for _ in 0..5 { _ = game.play(:go(:south)) }
   expect game.play(:go(:south)) fails OutOfMoves {}
@@ -16,7 +16,7 @@ test "a turn has five moves, and a refused one isn't counted" {
 }
 
 test "the carts roll once both attendants have had a turn" {
-  var game = Game.new(lot_of([stray("A", at(4, 4), :east)]))
+  var game = first_round_of([stray("A", at(4, 4), :east)])
   _ = game.end_turn()
   expect game.turn == :computer and game.round == 1 and game.lot.loose[0].rear == at(4, 4)
   _ = game.end_turn()
@@ -25,7 +25,7 @@ test "the carts roll once both attendants have had a turn" {
 
 test "held trains are wheeled in at closing time, and no sooner" {
   var game =
-    Game.new(lot_of([held(:you, "AB", at(4, 0), :south), held(:computer, "CDE", at(5, 0), :south)]))
+    first_round_of([held(:you, "AB", at(4, 0), :south), held(:computer, "CDE", at(5, 0), :south)])
   for _ in 0..2 * last_round {
     expect not game.is_over() and game.leader() is none
     _ = game.end_turn()

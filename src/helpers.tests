@@ -1,5 +1,6 @@
 // Short ways to set up a position, and to find out what can come of one.
 
+import ./games { Game }
 import ./grid { Direction, Spot }
 import ./lots { Attendants, Lot, Move }
 import ./trains { Player, Train }
@@ -31,6 +32,10 @@ pub fn lot_of(loose: [Train]) -> Lot {
   computer = loose.first_where(train => train.is_held_by(:computer))?.rear else at(8, 0)
   Lot.new(loose, Attendants { you, computer })
 }
+
+pub fn first_round_of(loose: [Train]) -> Game { Game.new(lot_of(loose)) }
+
+pub fn last_round_of(loose: [Train]) -> Game { games.in_last_round(lot_of(loose)) }
 
 // Every move, with these counts for unhooking. The tests don't use the searches' own list, since a
 // move that was left out of that would then be left out of both.

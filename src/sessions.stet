@@ -35,7 +35,7 @@ const help_text = """
     unless it's too long. Everything else rolls to the bottom.
   """
 
-pub type Session { game: Game, level: Level, has_quit: Bool = false }
+pub type Session { pub readonly game: Game, level: Level, has_quit: Bool = false }
   // What you type is never played for the computer, and you're never asked with no move to make.
   claim @game.is_over() or (@game.turn == :you and @game.moves_left > 0)
   // No line skips a round, and one that ends the game leaves it in the round that you typed it in.

@@ -1,11 +1,10 @@
 import random
-import ./helpers { at, held, lot_of, moves_with_counts, released, stray }
+import ./helpers { at, first_round_of, held, last_round_of, moves_with_counts, released, stray }
+import ./session_helpers { heading_in, news_in, prompt_in, row_in, session_of }
 import ./trains { Train }
 
-fn session_with(loose: [Train]) -> Session { Session.new(Game.new(lot_of(loose)), :easy) }
-
 test "a turn may be spread over several lines" {
-  var session = session_with([stray("A", at(1, 0), :south)])
+  var session = session_of(first_round_of([stray("A", at(1, 0), :south)]))
   expect session.respond("e").last()?.starts_with("You're on foot. 4 moves left") == true
   expect session.respond("gss").last()?.starts_with("You hold A, facing south") == true
   expect session.game.round == 1 and session.game.moves_left == 1
@@ -16,7 +15,7 @@ test "a turn may be spread over several lines" {
 }
 
 test "a line with one bad move changes nothing" {
-  var session = session_with([stray("A", at(1, 0), :south)])
+  var session = session_of(first_round_of([stray("A", at(1, 0), :south)]))
   before = session.game
   expect session.respond("e g g")[0]
     == "Move 3 (grab): you're already holding a train. Nothing has moved."
@@ -41,32 +40,32 @@ test "a line that's refused says why, and leaves you all of your moves" {
     ("p e", "`pass` ends your turn, so it has to come last."),
   )
 
-  var session = Session.new(games.deal(3), :easy)
+  var session = session_of(games.deal(3))
   expect session.respond(line)
     == [answer, "You're on foot. 5 moves left (n e s w g r uN p, or help):"]
 }
 
 test "you're told why you can't grab a train that the computer has released" {
-  var session = session_with([released(:computer, "AB", at(0, 0), :east)])
+  var session = session_of(first_round_of([released(:computer, "AB", at(0, 0), :east)]))
   expect session.respond("g")[0]
     == "Move 1 (grab): the rear cart isn't yours, so you can only take that train from behind. Nothing has moved."
 }
 
 test "a word that's made of move letters is read as moves" {
-  reply = last_reply(3, "new")
+  reply = session_of(games.deal(3)).respond("new")
   expect row_in(reply, 3).contains("@P<")
   expect reply.last()?.starts_with("You're on foot. 2 moves left") == true
 }
 
 test "the game ends as soon as the last cart is returned" {
-  var session = session_with([held(:you, "AB", at(4, 10), :south)])
+  var session = session_of(first_round_of([held(:you, "AB", at(4, 10), :south)]))
   lines = session.respond("sss")
   expect lines[1] == "  A-B is returned, and you collect $3."
   expect lines.last() == "You win, $3 to $0!" and session.is_over()
 }
 
 test "closing time is announced, and ends the game" {
-  var session = session_with([held(:you, "A", at(0, 0), :north)])
+  var session = session_of(first_round_of([held(:you, "A", at(0, 0), :north)]))
   for _ in 1..games.last_round { _ = session.respond("pass") }
   lines = session.respond("pass")
   expect lines[2..4]
@@ -75,7 +74,7 @@ test "closing time is announced, and ends the game" {
 }
 
 test "the opening rules and the help say how a long train can be returned" {
-  var session = session_with([stray("A", at(1, 0), :south)])
+  var session = session_of(first_round_of([stray("A", at(1, 0), :south)]))
   words = each(session.opening(), session.respond("help"))[0].words().list().join(" ")
   expect words.contains(
     "A train of six or more can only be returned if it's built in the bay's column, facing south."
@@ -85,7 +84,7 @@ test "the opening rules and the help say how a long train can be returned" {
 }
 
 test "the opening rules and the help say what closing time does with a held train" {
-  var session = session_with([stray("A", at(1, 0), :south)])
+  var session = session_of(first_round_of([stray("A", at(1, 0), :south)]))
   words = each(session.opening(), session.respond("help"))[0].words().list().join(" ")
   expect words.contains(
     "After round 16 the store closes. A train that you or the computer still holds is wheeled in"
@@ -94,22 +93,27 @@ test "the opening rules and the help say what closing time does with a held trai
 }
 
 test "any line gets an answer" (typed: List<Text>) {
-  var session = session_with([stray("A", at(1, 0), :south)])
+  var session = session_of(first_round_of([stray("A", at(1, 0), :south)]))
   for line in typed {
     if not session.is_over() { expect not session.respond(line).is_empty() }
   }
 }
 
 test "a capture is announced for whoever makes it" {
-  var session =
-    session_with([held(:you, "A", at(0, 2), :east), held(:computer, "BC", at(1, 2), :east)])
+  var session = session_of(first_round_of([
+    held(:you, "A", at(0, 2), :east),
+    held(:computer, "BC", at(1, 2), :east),
+  ]))
   expect session.respond("e")[1] == "  A nests into B-C. You capture the computer's train!"
 
-  session =
-    session_with([held(:computer, "A", at(4, 2), :south), held(:you, "BC", at(4, 3), :south)])
+  session = session_of(first_round_of([
+    held(:computer, "A", at(4, 2), :south),
+    held(:you, "BC", at(4, 3), :south),
+  ]))
   expect session.respond("p")[2] == "  A nests into B-C. The computer captures your train!"
 
-  session = session_with([stray("A", at(0, 8), :south), held(:you, "BC", at(0, 9), :south)])
+  session =
+    session_of(first_round_of([stray("A", at(0, 8), :south), held(:you, "BC", at(0, 9), :south)]))
   lines = session.respond("p")
   expect lines[2..4] == [
     "The carts roll.",
@@ -121,7 +125,7 @@ test "a capture is announced for whoever makes it" {
 test "the hint is the hard level's choice, even on easy" {
   var differences = 0
   for seed in 0..10 {
-    var session = Session.new(games.deal(seed), :easy)
+    var session = session_of(games.deal(seed))
     hard = computer.choose_moves(session.game, :hard)
     if hard != computer.choose_moves(session.game, :easy) { differences += 1 }
     expect commands.parse(session.respond("hint")[0].trim_prefix("Try: "))
@@ -132,8 +136,7 @@ test "the hint is the hard level's choice, even on easy" {
 }
 
 test "the hint in round 15 looks ahead to the last round" {
-  var session = Session.new(games.deal(26), :hard)
-  for line in ("ngp " + "p ".repeat(13)).words() { _ = session.respond(line) }
+  var session = session_of(games.deal(26), "ngp " + "p ".repeat(13), :hard)
   expect session.game.round == 15
   expect session.respond("hint")[0] == "Try: east east east south pass"
 }
@@ -200,7 +203,7 @@ test "in whole games, a line is played in full or not at all, and all that happe
 
   // One refusal takes back the whole line, so the counts are those that a short train allows.
   random_moves = moves_with_counts(1, 2)
-  var session = Session.new(games.deal(seed), :easy), rng = random.new(seed), refused = 0
+  var session = session_of(games.deal(seed)), rng = random.new(seed), refused = 0
   while not session.is_over() {
     // A few good moves, and then up to two that may be refused.
     var moves = computer.choose_moves(session.game, :easy)
@@ -212,87 +215,73 @@ test "in whole games, a line is played in full or not at all, and all that happe
   expect refused > 0
 }
 
-// Types each word as a line of its own, on easy, and returns the reply to the last one.
-fn last_reply(seed: Int, typed: Str) -> List<Text> {
-  var session = Session.new(games.deal(seed), :easy), reply = List<Text>()
-  for line in typed.words() { reply = session.respond(line) }
-  reply
-}
-
-// The line above the last picture of a game that these lines finish.
-fn last_heading(seed: Int, typed: Str) -> Text {
-  reply = last_reply(seed, typed)
+// The line above the picture, in a reply that finishes the game.
+fn last_heading(reply: [Text]) -> Text {
   expect reply.last()?.ends_with("help):") == false
-  reply.first_where(line => line.starts_with("Round ")) else panic("the reply has no picture")
+  heading_in(reply)
 }
 
 test "a game that a roll ends is last shown in the round before that roll" {
-  expect last_heading(1, "p ".repeat(11))
+  expect last_heading(session_of(games.deal(1), "p ".repeat(10)).respond("p"))
     == "Round 11 of 16.  You $0, computer $15.  Carts: 0 loose, 5 returned, 11 lost."
-  expect last_heading(163, "p ".repeat(15)).starts_with("Round 15 of 16.")
+  expect last_heading(session_of(games.deal(163), "p ".repeat(14)).respond("p"))
+    .starts_with("Round 15 of 16.")
 }
 
 test "a game that closing time or your own push ends is last shown in that round" {
-  expect last_heading(88, "p ".repeat(16))
+  expect last_heading(session_of(games.deal(88), "p ".repeat(15)).respond("p"))
     == "Round 16 of 16.  You $0, computer $18.  Carts: 0 loose, 7 returned, 9 lost."
-  expect last_heading(7, "sseeg eeeee swenn nwwwp wwnsw nness sssrs wwwwg srsgs ngeee eesss")
-    == "Round 11 of 16.  You $18, computer $3.  Carts: 0 loose, 9 returned, 7 lost."
-}
-
-fn last_prompt(seed: Int, typed: Str) -> Text {
-  last_reply(seed, typed).last() else panic("every line gets an answer")
+  expect last_heading(
+    session_of(games.deal(7), "sseeg eeeee swenn nwwwp wwnsw nness sssrs wwwwg srsgs ngeee")
+      .respond("eesss")
+  ) == "Round 11 of 16.  You $18, computer $3.  Carts: 0 loose, 9 returned, 7 lost."
 }
 
 test "the prompt promises nothing for a train that's too long" {
-  expect last_prompt(257, each("ssgee sssep e", "ssgee sssep e look"))
+  (typed, line) = each(("ssgee sssep", "e"), ("ssgee sssep e", "look"))
+  expect prompt_in(session_of(games.deal(257), typed).respond(line))
     == "You hold O-G-B-M-P-K, facing east, too long to turn into the bay. 4 moves left (n e s w g r uN p, or help):"
-  expect last_prompt(927, "nngee eesp s")
+  expect prompt_in(session_of(games.deal(927), "nngee eesp").respond("s"))
     .starts_with("You hold J-K-E-L-N-O, facing south, too long to turn into the bay. 4 moves left")
 }
 
 test "the prompt gives the worth of a train of five, or of six that's built facing the bay" {
-  expect last_prompt(343, "ngwep wssee sssn")
+  expect prompt_in(session_of(games.deal(343), "ngwep wssee").respond("sssn"))
     .starts_with("You hold I-J-A-H-F, facing south, worth $15. 1 move left")
-  expect last_prompt(877, "neegn nep sss")
+  expect prompt_in(session_of(games.deal(877), "neegn nep").respond("sss"))
     .starts_with("You hold K-O-F-H-N-J, facing south, worth $21. 2 moves left")
 }
 
-// The lines of a reply that come before its picture.
-fn news_in(reply: [Text]) -> List<Text> {
-  picture_start =
-    reply.find_where(line => line.starts_with("Round ")) else panic("the reply has no picture")
-  copy reply[1..picture_start]
-}
-
 test "your own join is followed by a warning if it leaves the train too long" {
-  expect news_in(last_reply(257, "ssgee sssep e")) == [
+  expect news_in(session_of(games.deal(257), "ssgee sssep").respond("e")) == [
     "  O-G-B nests into M-P-K. You capture the computer's train!",
     "  O-G-B-M-P-K is too long to turn into the bay.",
   ]
-  [join, warning] = news_in(last_reply(927, "nngee eesp s")) else panic("expected two lines")
+  [join, warning] =
+    news_in(session_of(games.deal(927), "nngee eesp").respond("s")) else panic("expected two lines")
   expect join.contains(" nests into ")
   expect warning == "  J-K-E-L-N-O is too long to turn into the bay."
 }
 
 test "a train of five gets no warning, nor does six facing the bay, nor a look" {
   reply = each(
-    last_reply(343, "ngwep wssee sssn"),
-    last_reply(877, "neegn nep sss"),
-    last_reply(257, "ssgee sssep e look"),
+    session_of(games.deal(343), "ngwep wssee").respond("sssn"),
+    session_of(games.deal(877), "neegn nep").respond("sss"),
+    session_of(games.deal(257), "ssgee sssep e").respond("look"),
   )
 
   expect not reply.any(line => line.contains(" is too long"))
 }
 
 test "a line that's taken back prints no warning" {
-  expect last_reply(257, "ssgee sssep eg") == [
+  expect session_of(games.deal(257), "ssgee sssep").respond("eg") == [
     "Move 2 (grab): you're already holding a train. Nothing has moved.",
-    last_prompt(257, "ssgee sssep"),
+    prompt_in(session_of(games.deal(257), "ssgee").respond("sssep")),
   ]
 }
 
 test "the slope's join is followed by a warning, though the train is now nobody's" {
-  expect news_in(last_reply(343, "ngwep wssee sssn p")).last_items(3) == [
+  expect news_in(session_of(games.deal(343), "ngwep wssee sssn").respond("p")).last_items(3) == [
     "The carts roll.",
     "  G nests into I-J-A-H-F. A stray is now the rear cart, so you lose the train!",
     "  G-I-J-A-H-F is too long to turn into the bay.",
@@ -300,8 +289,10 @@ test "the slope's join is followed by a warning, though the train is now nobody'
 }
 
 test "the computer's join is followed by a warning" {
-  var session =
-    session_with([held(:computer, "A", at(0, 2), :east), held(:you, "BCDEF", at(1, 2), :east)])
+  var session = session_of(first_round_of([
+    held(:computer, "A", at(0, 2), :east),
+    held(:you, "BCDEF", at(1, 2), :east),
+  ]))
   expect session.respond("p")[2..4] == [
     "  A nests into B-C-D-E-F. The computer captures your train!",
     "  A-B-C-D-E-F is too long to turn into the bay.",
@@ -309,11 +300,11 @@ test "the computer's join is followed by a warning" {
 }
 
 test "each of your joins has its own warning, even if the train was too long already" {
-  var session = session_with([
+  var session = session_of(first_round_of([
     held(:you, "ABCDEF", at(0, 2), :east),
     stray("G", at(6, 2), :east),
     stray("H", at(7, 2), :east),
-  ])
+  ]))
 
   expect news_in(session.respond("ee")) == [
     "  A-B-C-D-E-F nests into G. The train is yours.",
@@ -324,12 +315,12 @@ test "each of your joins has its own warning, even if the train was too long alr
 }
 
 test "in a roll with several joins, each warning names the train as that join left it" {
-  var session = session_with([
+  var session = session_of(first_round_of([
     stray("A", at(0, 4), :south),
     stray("B", at(0, 5), :south),
     stray("C", at(0, 6), :south),
     held(:you, "DEFG", at(0, 7), :south),
-  ])
+  ]))
 
   expect news_in(session.respond("p")).last_items(6) == [
     "The carts roll.",
@@ -342,7 +333,7 @@ test "in a roll with several joins, each warning names the train as that join le
 }
 
 test "you unhook a cart, and push it on again" {
-  var session = Session.new(games.deal(3), :easy)
+  var session = session_of(games.deal(3))
   reply = session.respond(each("ngwu1", "n grab w unhook 1", "ngw u 1"))
   expect news_in(reply)
     == ["  P nests into J. The train is yours.", "  J is unhooked from P. Both trains are yours."]
@@ -351,9 +342,6 @@ test "you unhook a cart, and push it on again" {
     == "You hold P, facing west, worth $1. 1 move left (n e s w g r uN p, or help):"
   expect session.respond("w")[1] == "  P nests into J. The train is yours."
 }
-
-// Rows count from 1, at the top of the lot.
-fn row_in(reply: [Text], row: Int) -> Text { reply[news_in(reply).size + 2 + row] }
 
 test "a line that can't unhook says why, and changes nothing" {
   (line, answer) = each(
@@ -366,7 +354,7 @@ test "a line that can't unhook says why, and changes nothing" {
     ("up", commands.BadLine.unknown_word.message),
   )
 
-  var session = Session.new(games.deal(3), :easy)
+  var session = session_of(games.deal(3))
   expect session.respond(line)
     == [answer, "You're on foot. 5 moves left (n e s w g r uN p, or help):"]
   expect session.game == games.deal(3)
@@ -374,7 +362,7 @@ test "a line that can't unhook says why, and changes nothing" {
 
 // Each word is a turn, yours and the computer's alternately, so the position doesn't depend on how
 // the computer chooses. The last turn isn't ended.
-fn session_after(seed: Int, turns: Str) -> Session {
+fn game_after(seed: Int, turns: Str) -> Game {
   var game = games.deal(seed)
   for index, turn in turns.words().list() {
     if index > 0 { _ = game.end_turn() }
@@ -382,14 +370,14 @@ fn session_after(seed: Int, turns: Str) -> Session {
     for move in moves { _ = game.play(move) }
   }
 
-  Session.new(game, :easy)
+  game
 }
 
 // You hold O-G-B-M-P-K, of which M-P-K was the computer's.
-fn six_in_hand() -> Session { session_after(257, "ssgee ssgww sssep nsee e") }
+fn six_in_hand() -> Game { game_after(257, "ssgee ssgww sssep nsee e") }
 
 test "you unhook the carts that you captured, and they stay yours" {
-  var session = six_in_hand()
+  var session = session_of(six_in_hand())
   reply = session.respond("u3")
   expect news_in(reply) == ["  M-P-K is unhooked from O-G-B. Both trains are yours."]
   expect row_in(reply, 7).contains("@(O>)  (G=)  (B=) &(M>)  (P=)  (K=)")
@@ -404,7 +392,7 @@ test "you unhook the carts that you captured, and they stay yours" {
 }
 
 test "a cart that was never grabbed is yours once you unhook it" {
-  var session = six_in_hand()
+  var session = session_of(six_in_hand())
   reply = session.respond("u1")
   expect news_in(reply) == ["  K is unhooked from O-G-B-M-P. Both trains are yours."]
   expect row_in(reply, 7).contains("(K>)")
@@ -413,7 +401,7 @@ test "a cart that was never grabbed is yours once you unhook it" {
 }
 
 test "you win back your five from the stray that rolled onto them" {
-  var session = session_after(343, "ngwep wgsee wssee ngnee sssn ssee p")
+  var session = session_of(game_after(343, "ngwep wgsee wssee ngnee sssn ssee p"))
   reply = session.respond("ngu5")
   expect news_in(reply) == ["  I-J-A-H-F is unhooked from G. Both trains are yours."]
   expect reply.last()?.starts_with("You hold G, facing south, worth $1. 2 moves left") == true
@@ -425,7 +413,7 @@ test "a part that's still too long gets the warning" {
     ("u6", "B-C-D-E-F-G is unhooked from A", "B-C-D-E-F-G"),
   )
 
-  var session = session_with([held(:you, "ABCDEFG", at(0, 3), :east)])
+  var session = session_of(first_round_of([held(:you, "ABCDEFG", at(0, 3), :east)]))
   expect news_in(session.respond(line))
     == ["  {news}. Both trains are yours.", "  {long_part} is too long to turn into the bay."]
 }
@@ -436,7 +424,7 @@ test "each part is paid by its own length" {
     computer: at(0, 0),
   }))
 
-  var session = Session.new(game, :easy)
+  var session = session_of(game)
   expect news_in(session.respond("u1p")).last_items(2)
     == ["The carts roll.", "  C is returned, and you collect $1."]
   expect session.game.lot.loose == [held(:you, "AB", at(4, 9), :south)]
@@ -454,32 +442,30 @@ fn closing_news(reply: [Text]) -> List<Text> {
 }
 
 test "you wheel in the train that you hold at closing time, even if you had let go of it before" {
-  reply = last_reply(3, "ngwp " + "p ".repeat(13) + each("p p", "rp sgp"))
+  (round_15, round_16) = each(("p", "p"), ("rp", "sgp"))
+  reply = session_of(games.deal(3), "ngwp " + "p ".repeat(13) + round_15).respond(round_16)
   expect closing_news(reply) == ["  P-J is returned, and you collect $3."]
   expect reply.has("Round 16 of 16.  You $3, computer $22.  Carts: 0 loose, 12 returned, 4 lost.")
   expect reply.last() == "The computer wins, $22 to $3."
 }
 
 test "you stay on your square as your train is wheeled in" {
-  expect row_in(last_reply(3, "ngwp " + "p ".repeat(15)), 3).starts_with("|   .     .     @     .")
+  expect row_in(session_of(games.deal(3), "ngwp " + "p ".repeat(14)).respond("p"), 3)
+    .starts_with("|   .     .     @     .")
 }
 
 test "a train that you release in the last round rolls into the river" {
-  reply = last_reply(3, "ngwp " + "p ".repeat(14) + "rp")
+  reply = session_of(games.deal(3), "ngwp " + "p ".repeat(14)).respond("rp")
   expect closing_news(reply) == ["  Splash! P-J is afloat."]
   expect reply.last() == "The computer wins, $22 to $0."
 }
 
-fn last_round_with(loose: [Train], level: Level = :easy) -> Session {
-  Session.new(games.in_last_round(lot_of(loose)), level)
-}
-
 test "your train is announced first, then the computer's, and then what rolls" {
-  var session = last_round_with([
+  var session = session_of(last_round_of([
     stray("F", at(8, 11), :east),
     held(:computer, "CDE", at(7, 1), :west),
     held(:you, "AB", at(0, 5), :north),
-  ])
+  ]))
 
   reply = session.respond("p")
   expect closing_news(reply) == [
@@ -491,7 +477,8 @@ test "your train is announced first, then the computer's, and then what rolls" {
 }
 
 test "a stray right behind your train doesn't join it at closing time" {
-  var session = last_round_with([stray("C", at(4, 3), :south), held(:you, "AB", at(4, 4), :south)])
+  var session =
+    session_of(last_round_of([stray("C", at(4, 3), :south), held(:you, "AB", at(4, 4), :south)]))
   reply = session.respond("p")
   expect closing_news(reply)
     == ["  A-B is returned, and you collect $3.", "  C is returned, and nobody collects its $1."]
@@ -499,11 +486,8 @@ test "a stray right behind your train doesn't join it at closing time" {
 }
 
 test "the computer captures your train in the last round, and wheels it in" {
-  var session = last_round_with(
-    [held(:you, "AB", at(1, 3), :east), held(:computer, "C", at(0, 3), :east)],
-    each(Level.all),
-  )
-
+  game = last_round_of([held(:you, "AB", at(1, 3), :east), held(:computer, "C", at(0, 3), :east)])
+  var session = session_of(game, level: each(Level.all))
   reply = session.respond("p")
   expect closing_news(reply) == ["  C-A-B is returned, and the computer collects $6."]
   expect reply.last() == "The computer wins, $6 to $0."
@@ -515,13 +499,13 @@ test "a train that's too long isn't wheeled in, unless you first unhook it" {
     ("u1p", "  A-B-C-D-E is returned, and you collect $15.", "You win, $15 to $0!"),
   )
 
-  var session = last_round_with([held(:you, "ABCDEF", at(0, 8), :east)])
+  var session = session_of(last_round_of([held(:you, "ABCDEF", at(0, 8), :east)]))
   reply = session.respond(line)
   expect closing_news(reply)[0] == news and reply.last() == verdict
 }
 
 test "a train that's too long is lost, though you've held it since round 3" {
-  reply = last_reply(190, "egwp wsseep ep " + "p ".repeat(13))
+  reply = session_of(games.deal(190), "egwp wsseep ep " + "p ".repeat(12)).respond("p")
   expect closing_news(reply).has("  Splash! J-C-N-F-D-I is afloat.")
   expect reply.any(line => line.starts_with("Round 16 of 16.  You $0,"))
 }
@@ -529,7 +513,7 @@ test "a train that's too long is lost, though you've held it since round 3" {
 test "in the last round, the hint is to grab a train that can only be wheeled in" {
   attendants = lots.Attendants { you: at(0, 7), computer: at(8, 11) }
   lot = lots.Lot.new([stray("AB", at(0, 3), :north)], attendants)
-  var session = Session.new(games.in_last_round(lot), each(Level.all))
+  var session = session_of(games.in_last_round(lot), level: each(Level.all))
   expect session.respond("hint")[0] == "Try: north north north north grab"
   expect session.respond("north north north north grab").last() == "You win, $3 to $0!"
 }
@@ -541,16 +525,14 @@ const open_to_capture: List<Train> = [
 ]
 
 test "in the last round, the computer unhooks a train that isn't too long, to capture yours" {
-  var session = last_round_with(open_to_capture, each(Level.all))
+  var session = session_of(last_round_of(open_to_capture), level: each(Level.all))
   expect session.respond("p").last() == "The computer wins, $15 to $0."
 }
 
 test "in the last round, the computer unhooks twice, to capture your train and wheel it in" {
-  var session = last_round_with(
-    [held(:you, "ABCDE", at(5, 4), :south), held(:computer, "FGHI", at(5, 3), :west)],
-    each(Level.all),
-  )
-
+  game =
+    last_round_of([held(:you, "ABCDE", at(5, 4), :south), held(:computer, "FGHI", at(5, 3), :west)])
+  var session = session_of(game, level: each(Level.all))
   expect session.respond("p").last() == "The computer wins, $15 to $0."
 }
 
@@ -563,41 +545,36 @@ fn lead_by_hint(edit session: Session) -> Int {
 }
 
 test "the last hint on lot 2490 wins by $13" {
-  var session = Session.new(games.deal(2490), :hard)
-  for line in "essgep swep wsep swep p p p wsep p swep sewp eswp sewp eswp sep".words() {
-    _ = session.respond(line)
-  }
-
+  typed = "essgep swep wsep swep p p p wsep p swep sewp eswp sewp eswp sep"
+  var session = session_of(games.deal(2490), typed, :hard)
   expect lead_by_hint(edit session) == 13
 }
 
 test "the last hint unhooks a train that isn't too long, to capture the computer's" {
-  var session = last_round_with(
-    [held(:you, "ABC", at(3, 4), :south), held(:computer, "DEF", at(2, 6), :west)],
-    each(Level.all),
-  )
-
+  game =
+    last_round_of([held(:you, "ABC", at(3, 4), :south), held(:computer, "DEF", at(2, 6), :west)])
+  var session = session_of(game, level: each(Level.all))
   expect lead_by_hint(edit session) == 10
 }
 
 test "a hint in the middle of the last turn makes do with the moves that are left" {
   (line, lead) = each(("ss", 10), ("ssu2w", 10), ("rg", 0))
-  var session =
-    last_round_with([held(:you, "ABC", at(3, 4), :south), held(:computer, "DEF", at(2, 6), :west)])
-  _ = session.respond(line)
+  game =
+    last_round_of([held(:you, "ABC", at(3, 4), :south), held(:computer, "DEF", at(2, 6), :west)])
+  var session = session_of(game, line)
   expect lead_by_hint(edit session) == lead
 }
 
 test "the last hint doesn't leave your train where it can be taken from behind" {
-  var session = last_round_with(open_to_capture, each(Level.all))
+  var session = session_of(last_round_of(open_to_capture), level: each(Level.all))
   expect lead_by_hint(edit session) == 4
 }
 
 test "the last hint makes sure of a tie, when you each hold eight carts" {
-  var session = last_round_with(
-    [held(:you, "ABCDEFGH", at(0, 3), :east), held(:computer, "IJKLMNOP", at(0, 8), :east)],
-    each(Level.all),
-  )
-
+  game = last_round_of([
+    held(:you, "ABCDEFGH", at(0, 3), :east),
+    held(:computer, "IJKLMNOP", at(0, 8), :east),
+  ])
+  var session = session_of(game, level: each(Level.all))
   expect lead_by_hint(edit session) == 0
 }

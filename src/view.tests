@@ -1,12 +1,14 @@
-import ./helpers { at, can_be_returned, held, lot_of, rear_squares, released, stray }
+import ./helpers {
+  at, can_be_returned, first_round_of, held, lot_of, rear_squares, released, stray,
+}
 
 test "the picture shows each cart in its square, with its train's owner" {
-  game = Game.new(lot_of([
+  game = first_round_of([
     held(:you, "ABC", at(1, 1), :east),
     released(:computer, "DE", at(6, 3), :south),
     stray("FG", at(8, 0), :west),
     stray("H", at(0, 11), :north),
-  ]))
+  ])
 
   expect picture(game).join("\n") == """
     Round 1 of 16.  You $0, computer $0.  Carts: 8 loose, 0 returned, 0 lost.
@@ -42,7 +44,7 @@ test "the prompt calls a train too long just when no moves could return it" {
       "too long to turn into the bay"
     }
 
-    expect prompt(Game.new(lot_of([train])))
+    expect prompt(first_round_of([train]))
       .starts_with("You hold {name(train)}, facing {facing.name}, {value}. 5 moves left")
   }
 }
@@ -74,12 +76,12 @@ test "unhooking is announced, and then each part that's too long, the rear one f
 }
 
 test "the line above the lot gives each score and each count its own place" {
-  var game = Game.new(lot_of([
+  var game = first_round_of([
     released(:you, "AB", at(4, 10), :south),
     released(:computer, "C", at(4, 9), :south),
     stray("DEFG", at(5, 11), :east),
     stray("HIJKL", at(0, 0), :east),
-  ]))
+  ])
 
   for _ in 0..2 { _ = game.end_turn() }
   expect picture(game)[0]
@@ -114,7 +116,7 @@ expect describe(:returned(owned(:computer, "ABC", 9)))
   == "A-B-C is returned, and the computer collects $6."
 
 fn verdict_after(yours: Str, theirs: Str) -> Text {
-  var game = Game.new(lot_of([owned(:you, yours, 0), owned(:computer, theirs, 5)]))
+  var game = first_round_of([owned(:you, yours, 0), owned(:computer, theirs, 5)])
   while not game.is_over() { _ = game.end_turn() }
   verdict(game)
 }
