@@ -1,8 +1,9 @@
-import random
+// How the computer and the hints play before round 16, which is tested in endgame.tests.
+
 import ./computer_helpers { expect_no_stall, play_solo, play_turn }
-import ./drawn_lots { contested_lot, crowded_lot }
+import ./drawn_lots { crowded_lot }
 import ./helpers {
-  at, can_be_returned, every_move, first_round_of, held, lot_of, rear_squares, released, stray,
+  at, can_be_returned, first_round_of, held, lot_of, rear_squares, released, stray,
 }
 
 // Plays the computer's first turn, after which the carts roll once.
@@ -186,110 +187,4 @@ test "the hard level outearns the easy one, from either seat" {
   }
 
   expect lead > 0
-}
-
-// The last round, at the start of the player's turn.
-fn last_turn(lot: Lot, player: Player) -> Game {
-  var game = games.in_last_round(lot)
-  if player == :computer { _ = game.end_turn() }
-  game
-}
-
-test "in the last round, it and the hints join their own trains, even if they're then hemmed in" {
-  player = each(Player.all)
-  lot = lot_of([
-    held(player, "AB", at(0, 11), :east),
-    released(player, "CD", at(2, 11), :east),
-    stray("E", at(1, 2), :north),
-  ])
-
-  solo = play_solo(last_turn(lot, player), player, each(Level.all))
-  expect_no_stall(solo)
-  expect solo.earnings == 10
-}
-
-test "in the last round, it and the hints unhook a train that's too long, and wheel in five" {
-  player = each(Player.all)
-  loose: List<Train> = each(
-    [held(player, "ABCDEFGH", at(0, 11), :east)],
-    [held(player, "ABC", at(0, 11), :east), released(player, "DEF", at(3, 11), :east)],
-  )
-
-  solo = play_solo(last_turn(lot_of(loose), player), player, each(Level.all))
-  expect_no_stall(solo)
-  expect solo.earnings == 15
-}
-
-// How far ahead the player ends up if nobody makes another move in the last round.
-fn final_lead(game: Game, player: Player) -> Int {
-  var ended = copy game
-  while not ended.is_over() { _ = ended.end_turn() }
-  ended.lot.earnings(player) - ended.lot.earnings(player.rival())
-}
-
-// Whether whoever has the turn in the last round can be sure to end the game with at least this
-// lead. It tries every move on the game itself, and takes none of the computer's shortcuts.
-fn can_be_sure_of(game: Game, lead: Int) -> Bool {
-  var passed = copy game
-  _ = passed.end_turn()
-  is_enough = match game.turn {
-    :you => not can_be_sure_of(passed, 1 - lead)
-    :computer => final_lead(passed, :computer) >= lead
-  }
-
-  if is_enough or game.moves_left == 0 { return is_enough }
-  var next = copy game
-  for move in every_move {
-    _ = next.play(move) catch _ { continue }
-    if can_be_sure_of(next, lead) { return true }
-    next = game
-  }
-
-  false
-}
-
-fn expect_best_turn(start: Game, level: Level) {
-  var game = copy start
-  play_turn(edit game, level)
-  expect not can_be_sure_of(start, final_lead(game, :computer) + 1)
-}
-
-test "no other last turn would give the computer a bigger lead, on either level" {
-  set_time_limit(120s)
-  expect_best_turn(last_turn(contested_lot(each(0..200)), :computer), each(Level.all))
-}
-
-// Spends so many of the turn's moves at random.
-fn dawdle(edit game: Game, moves: Int, seed: Int) {
-  var rng = random.new(seed)
-  while game.moves_left > games.moves_per_turn - moves {
-    _ = game.play(every_move[rng.below(every_move.size)]) catch _ { continue }
-  }
-}
-
-// Checks that the hint makes sure of the lead that it gets against the computer, whatever reply is
-// made, and that no other turn makes sure of more.
-fn expect_safest_hint(start: Game) {
-  var game = copy start
-  play_turn(edit game, :hard)
-  before_reply = game
-  play_turn(edit game, :hard)
-  lead = final_lead(game, :you)
-  expect not can_be_sure_of(before_reply, 1 - lead)
-  expect not can_be_sure_of(start, lead + 1)
-}
-
-test "no other last turn would make sure of a bigger lead than the hint, even in mid-turn" {
-  set_time_limit(240s)
-  seed = each(0..100)
-  var game = last_turn(contested_lot(seed), :you)
-  dawdle(edit game, each(0, 1 + seed % 4), seed)
-  expect_safest_hint(game)
-}
-
-test "in a crowded lot too, no other last turn would end the game with a better lead" {
-  set_time_limit(240s)
-  (player, level) = each((Player.computer, Level.easy), (:computer, :hard), (:you, :hard))
-  game = last_turn(crowded_lot(each(0..100), player), player)
-  if player == :you { expect_safest_hint(game) } else { expect_best_turn(game, level) }
 }

@@ -19,6 +19,13 @@ fn find_heading(reply: [Text]) -> Int {
 
 pub fn news_in(reply: [Text]) -> List<Text> { copy reply[1..find_heading(reply)] }
 
+// What's announced between the closing line and the last picture.
+pub fn closing_news(reply: [Text]) -> List<Text> {
+  news = news_in(reply)
+  closing = news.find("The store closes, and everything rolls.") else panic("the store is open")
+  copy news[closing + 1..]
+}
+
 pub fn heading_in(reply: [Text]) -> Text { reply[find_heading(reply)] }
 
 // Rows count from 1, at the top of the lot.

@@ -1,6 +1,6 @@
 import random
 import ./helpers { at, first_round_of, held, last_round_of, moves_with_counts, released, stray }
-import ./session_helpers { heading_in, news_in, prompt_in, row_in, session_of }
+import ./session_helpers { closing_news, heading_in, news_in, prompt_in, row_in, session_of }
 import ./trains { Train }
 
 test "a turn may be spread over several lines" {
@@ -434,13 +434,6 @@ test "each part is paid by its own length" {
   expect reply.last() == "You win, $4 to $0!"
 }
 
-// What's announced between the closing line and the last picture.
-fn closing_news(reply: [Text]) -> List<Text> {
-  news = news_in(reply)
-  closing = news.find("The store closes, and everything rolls.") else panic("the store is open")
-  copy news[closing + 1..]
-}
-
 test "you wheel in the train that you hold at closing time, even if you had let go of it before" {
   (round_15, round_16) = each(("p", "p"), ("rp", "sgp"))
   reply = session_of(games.deal(3), "ngwp " + "p ".repeat(13) + round_15).respond(round_16)
@@ -485,14 +478,6 @@ test "a stray right behind your train doesn't join it at closing time" {
   expect reply.last() == "You win, $3 to $0!"
 }
 
-test "the computer captures your train in the last round, and wheels it in" {
-  game = last_round_of([held(:you, "AB", at(1, 3), :east), held(:computer, "C", at(0, 3), :east)])
-  var session = session_of(game, level: each(Level.all))
-  reply = session.respond("p")
-  expect closing_news(reply) == ["  C-A-B is returned, and the computer collects $6."]
-  expect reply.last() == "The computer wins, $6 to $0."
-}
-
 test "a train that's too long isn't wheeled in, unless you first unhook it" {
   (line, news, verdict) = each(
     ("p", "  Splash! A-B-C-D-E-F is afloat.", "It's a tie, at $0 each."),
@@ -508,73 +493,4 @@ test "a train that's too long is lost, though you've held it since round 3" {
   reply = session_of(games.deal(190), "egwp wsseep ep " + "p ".repeat(12)).respond("p")
   expect closing_news(reply).has("  Splash! J-C-N-F-D-I is afloat.")
   expect reply.any(line => line.starts_with("Round 16 of 16.  You $0,"))
-}
-
-test "in the last round, the hint is to grab a train that can only be wheeled in" {
-  attendants = lots.Attendants { you: at(0, 7), computer: at(8, 11) }
-  lot = lots.Lot.new([stray("AB", at(0, 3), :north)], attendants)
-  var session = session_of(games.in_last_round(lot), level: each(Level.all))
-  expect session.respond("hint")[0] == "Try: north north north north grab"
-  expect session.respond("north north north north grab").last() == "You win, $3 to $0!"
-}
-
-// The computer can take your train from behind, once it has unhooked enough of its own to turn.
-const open_to_capture: List<Train> = [
-  held(:you, "ABCD", at(6, 3), :north),
-  held(:computer, "EFG", at(6, 4), :east),
-]
-
-test "in the last round, the computer unhooks a train that isn't too long, to capture yours" {
-  var session = session_of(last_round_of(open_to_capture), level: each(Level.all))
-  expect session.respond("p").last() == "The computer wins, $15 to $0."
-}
-
-test "in the last round, the computer unhooks twice, to capture your train and wheel it in" {
-  game =
-    last_round_of([held(:you, "ABCDE", at(5, 4), :south), held(:computer, "FGHI", at(5, 3), :west)])
-  var session = session_of(game, level: each(Level.all))
-  expect session.respond("p").last() == "The computer wins, $15 to $0."
-}
-
-// Plays the last round as the hint says, and returns your lead at the end of the game.
-fn lead_by_hint(edit session: Session) -> Int {
-  hint = session.respond("hint")[0]
-  _ = session.respond(hint.trim_prefix("Try: "))
-  expect session.is_over()
-  session.game.lot.earnings(:you) - session.game.lot.earnings(:computer)
-}
-
-test "the last hint on lot 2490 wins by $13" {
-  typed = "essgep swep wsep swep p p p wsep p swep sewp eswp sewp eswp sep"
-  var session = session_of(games.deal(2490), typed, :hard)
-  expect lead_by_hint(edit session) == 13
-}
-
-test "the last hint unhooks a train that isn't too long, to capture the computer's" {
-  game =
-    last_round_of([held(:you, "ABC", at(3, 4), :south), held(:computer, "DEF", at(2, 6), :west)])
-  var session = session_of(game, level: each(Level.all))
-  expect lead_by_hint(edit session) == 10
-}
-
-test "a hint in the middle of the last turn makes do with the moves that are left" {
-  (line, lead) = each(("ss", 10), ("ssu2w", 10), ("rg", 0))
-  game =
-    last_round_of([held(:you, "ABC", at(3, 4), :south), held(:computer, "DEF", at(2, 6), :west)])
-  var session = session_of(game, line)
-  expect lead_by_hint(edit session) == lead
-}
-
-test "the last hint doesn't leave your train where it can be taken from behind" {
-  var session = session_of(last_round_of(open_to_capture), level: each(Level.all))
-  expect lead_by_hint(edit session) == 4
-}
-
-test "the last hint makes sure of a tie, when you each hold eight carts" {
-  game = last_round_of([
-    held(:you, "ABCDEFGH", at(0, 3), :east),
-    held(:computer, "IJKLMNOP", at(0, 8), :east),
-  ])
-  var session = session_of(game, level: each(Level.all))
-  expect lead_by_hint(edit session) == 0
 }
