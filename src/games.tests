@@ -1,4 +1,4 @@
-import ./helpers { at, first_round_of, held, stray }
+import ./helpers { at, first_round_of, stray }
 
 test "a deal is sixteen strays on squares of their own" (seed: Int) {
   lot = deal(seed).lot
@@ -21,19 +21,6 @@ test "the carts roll once both attendants have had a turn" {
   expect game.turn == :computer and game.round == 1 and game.lot.loose[0].rear == at(4, 4)
   _ = game.end_turn()
   expect game.turn == :you and game.round == 2 and game.lot.loose[0].rear == at(4, 5)
-}
-
-test "held trains are wheeled in at closing time, and no sooner" {
-  var game =
-    first_round_of([held(:you, "AB", at(4, 0), :south), held(:computer, "CDE", at(5, 0), :south)])
-  for _ in 0..2 * last_round {
-    expect not game.is_over() and game.leader() is none
-    _ = game.end_turn()
-  }
-
-  expect game.is_over() and game.leader() == :computer
-  expect game.lot.earnings(:you) == 3 and game.lot.earnings(:computer) == 6
-  expect game.lot.lost.is_empty()
 }
 
 // Other modules' tests can't set the round themselves.

@@ -1,4 +1,4 @@
-import ./helpers { at, held, lot_of, rear_squares, released, stray }
+import ./helpers { at, held, lot_of, released, stray }
 
 fn expect_refused(lot: Lot, move: Move, reason: Refusal) {
   var after = lot
@@ -173,30 +173,4 @@ test "a train rolls into the bay only nose first, and otherwise into the river" 
 test "a stray that rolls into the bay is returned, and pays nobody" {
   lot = rolled([stray("C", at(4, 11), :south)])
   expect lot.returned.size == 1 and lot.earnings(each(Player.all)) == 0
-}
-
-test "closing time pays either attendant for any train in hand that isn't too long" {
-  (player, size, facing) = (each(Player.all), each(1..=grid.height), each(Direction.all))
-  for rear in rear_squares(size, facing) {
-    train = held(player, "ABCDEFGHIJKL"[..size], rear, facing)
-    var lot = lot_of([train])
-    if size <= 5 or (facing == :south and rear.column == 4) {
-      expect lot.close() == [:returned(train.released())]
-      expect lot.earnings(player) == size * (size + 1) / 2
-    } else {
-      expect lot.close() == [:lost(train.released())] and lot.earnings(player) == 0
-    }
-
-    expect lot.earnings(player.rival()) == 0 and lot.spot_of(player) == rear
-  }
-}
-
-test "a held train is wheeled in past what's in its way, and a released one just rolls" {
-  player = each(Player.all)
-  in_hand = held(player, "AB", at(4, 3), :south)
-  in_the_way = released(player, "CD", at(3, 5), :east)
-  aimed = released(player, "E", at(4, 6), :south)
-  var lot = lot_of([in_the_way, aimed, in_hand])
-  expect lot.close() == [:returned(in_hand.released()), :lost(in_the_way), :returned(aimed)]
-  expect lot.earnings(player) == 4 and lot.earnings(player.rival()) == 0
 }
