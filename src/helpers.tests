@@ -2,7 +2,7 @@
 
 import ./games { Game }
 import ./grid { Direction, Spot }
-import ./lots { Attendants, Lot, Move }
+import ./lots { Attendants, Lot, Move, Refusal }
 import ./trains { Player, Train }
 
 pub fn at(column: Int, row: Int) -> Spot { Spot { column, row } }
@@ -47,6 +47,13 @@ pub fn moves_with_counts(fewest: Int, most: Int) -> List<Move> {
 // A train has to fit in the lot, so it has twelve carts at most, and keeps one. 0 is always
 // refused.
 pub const every_move: List<Move> = moves_with_counts(0, 11)
+
+// Checks that the rules refuse your move for this reason, and that it changes nothing.
+pub fn expect_refused(lot: Lot, move: Move, reason: Refusal) {
+  var after = lot
+  expect after.play(:you, move) fails Refusal(given) and given == reason
+  expect after == lot
+}
 
 // Whether any moves would return a held train without unhooking it, with no other cart in the lot.
 pub fn can_be_returned(train: Train) -> Bool {

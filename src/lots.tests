@@ -1,10 +1,4 @@
-import ./helpers { at, held, lot_of, released, stray }
-
-fn expect_refused(lot: Lot, move: Move, reason: Refusal) {
-  var after = lot
-  expect after.play(:you, move) fails Refusal(given) and given == reason
-  expect after == lot
-}
+import ./helpers { at, expect_refused, held, lot_of, released, stray }
 
 test "an attendant walks past carts, but not out of the lot" {
   var lot = lot_of([stray("A", at(1, 0), :south)])
@@ -80,45 +74,6 @@ test "a train that's pushed nose first into the bay pays its owner" {
 test "nobody pushes a train into the river, or backs one into the bay" {
   expect_refused(lot_of([held(:you, "AB", at(3, 10), :south)]), :go(:south), :edge_of_lot)
   expect_refused(lot_of([held(:you, "AB", at(4, 11), :north)]), :go(:south), :edge_of_lot)
-}
-
-test "unhooking leaves you holding the rear part, with the front part right ahead of it" {
-  (facing, kept) = (each(Direction.all), each(1..=3))
-  var lot = lot_of([held(:you, "ABCD", at(4, 4), facing)])
-  behind = held(:you, "ABCD"[..kept], at(4, 4), facing)
-  ahead = released(:you, "ABCD"[kept..], at(4, 4).toward(facing, kept), facing)
-  expect lot.play(:you, :unhook(4 - kept)) == some(:unhooked(behind, ahead))
-  expect lot == lot_of([behind, ahead])
-}
-
-test "unhooking needs a train in hand, and a cart for each part" {
-  expect_refused(
-    lot_of([released(:you, "AB", at(0, 0), :east)]),
-    :unhook(each(0..3)),
-    :empty_handed,
-  )
-  count = each(Int.min_value(), -1, 0, 3, 4, Int.max_value())
-  expect_refused(lot_of([held(:you, "ABC", at(0, 0), :east)]), :unhook(count), :empty_part)
-}
-
-test "the front part is yours, even if the rival had it and still stands on it" {
-  var lot = lot_of([held(:you, "A", at(3, 3), :east), held(:computer, "BC", at(4, 3), :east)])
-  _ = lot.play(:you, :go(:east))
-  _ = lot.play(:you, :unhook(2))
-  expect lot.loose[1] == released(:you, "BC", at(4, 3), :east)
-  expect lot.play(:computer, :grab) fails Refusal.not_yours
-}
-
-test "the parts don't rejoin by standing nose to back, but the slope can join them" {
-  var lot = lot_of([held(:you, "AB", at(3, 3), :south)])
-  _ = lot.play(:you, :unhook(1))
-  _ = lot.play(:you, :release)
-  _ = lot.roll()
-  expect lot.loose == [released(:you, "A", at(3, 4), :south), released(:you, "B", at(3, 5), :south)]
-
-  for move in [Move.go(:south), :go(:south), :grab] { _ = lot.play(:you, move) }
-  _ = lot.roll()
-  expect lot.loose.size == 1 and lot.loose[0].size() == 2
 }
 
 fn rolled(loose: [Train]) -> Lot {

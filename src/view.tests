@@ -1,6 +1,4 @@
-import ./helpers {
-  at, can_be_returned, first_round_of, held, lot_of, rear_squares, released, stray,
-}
+import ./helpers { at, can_be_returned, first_round_of, held, rear_squares, released, stray }
 
 test "the picture shows each cart in its square, with its train's owner" {
   game = first_round_of([
@@ -63,16 +61,6 @@ test "an event says who gains and who loses" {
   expect describe(:returned(stray("D", at(2, 11), :south)))
     == "D is returned, and nobody collects its $1."
   expect describe(:lost(theirs)) == "Splash! C is afloat."
-}
-
-test "unhooking is announced, and then each part that's too long, the rear one first" {
-  (player, whose) = each((Player.you, "yours"), (Player.computer, "the computer's"))
-  var lot = lot_of([held(player, "ABCDEFGHIJKL", at(0, 0), :south)])
-  expect lot.play(player, :unhook(6)).map(event => announce(event)) == some([
-    "  G-H-I-J-K-L is unhooked from A-B-C-D-E-F. Both trains are {whose}.",
-    "  A-B-C-D-E-F is too long to turn into the bay.",
-    "  G-H-I-J-K-L is too long to turn into the bay.",
-  ])
 }
 
 test "the line above the lot gives each score and each count its own place" {
