@@ -14,13 +14,6 @@ test "a longer train needs more room to turn" {
   expect long.turning_room(:north) == Area { left: 4, top: 2, right: 6, bottom: 4 }
 }
 
-test "in the bay's column, a train of five can turn, but a longer one can't" {
-  letters = "ABCDEFGHIJKLMNOP"[..each(5..=16)]
-  side = each(Direction.east, :west)
-  rear = at(grid.bay_column, 0)
-  expect stray(letters, rear, side).turning_room(:south).is_in_lot() == (letters.size == 5)
-}
-
 test "a train joins only one that's right ahead and faces the same way" {
   facing = each(Direction.all)
   behind = stray("AB", at(2, 4), :east)

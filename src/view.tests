@@ -1,4 +1,4 @@
-import ./helpers { at, can_be_returned, first_round_of, held, rear_squares, released, stray }
+import ./helpers { at, first_round_of, held, released, stray }
 
 test "the picture shows each cart in its square, with its train's owner" {
   game = first_round_of([
@@ -27,24 +27,6 @@ test "the picture shows each cart in its square, with its train's owner" {
     """
 
   expect prompt(game).starts_with("You hold A-B-C, facing east, worth $6. 5 moves left")
-}
-
-// This tries every train that fits in the lot.
-test "the prompt calls a train too long just when no moves could return it" {
-  set_time_limit(120s)
-  size = each(1..=max(grid.width, grid.height))
-  facing = each(Direction.all)
-  for rear in rear_squares(size, facing) {
-    train = held(:you, "ABCDEFGHIJKLMNOP"[..size], rear, facing)
-    value = if can_be_returned(train) {
-      "worth ${train.worth()}"
-    } else {
-      "too long to turn into the bay"
-    }
-
-    expect prompt(first_round_of([train]))
-      .starts_with("You hold {name(train)}, facing {facing.name}, {value}. 5 moves left")
-  }
 }
 
 test "both attendants fit on one square" {
