@@ -9,18 +9,16 @@
 6. A move is made for whoever has the turn, and uses up just one of their moves. One that's refused changes nothing, and the computer plays by the same rules as you do.
 7. After each round, every unattended train rolls downhill unless something is in its way. A held train stays put, until closing time.
 8. The game calls a train too long just when no moves could return it without unhooking, even with the lot to itself. Such a train is never returned unless it's first unhooked, even at closing time.
-9. The game always ends, and it ends just when every cart is returned or afloat. Its last picture has the round in which it ended, and no picture shows a round that's never begun.
+9. The game always ends, and it ends just when every cart is returned or afloat. Its last picture has the round in which it ended, counting a roll as part of the round that it follows. No picture shows a round that's never begun.
 10. In round 16, no other turn would give the computer a bigger lead, on either level, and none could make sure of a bigger lead than the hint.
 11. No reply takes over a second.
 
 ## Other rules that a player would notice
 - The lot is 9 squares wide and 12 deep, with the bay below its middle column. Sixteen carts start in the top seven rows, facing any way.
-- You always move first, and the carts roll after the computer's turn. A roll belongs to the round that it follows.
 - Attendants block nothing, and may share a square with a cart or each other. One whose train is captured or wheeled in stays where they stood, empty-handed.
-- A train that you release pays you if it rolls home, and your rival can only take it from behind.
 - A stray at the rear makes the train nobody's, and either attendant may grab it. If it rolls into the bay, it counts as returned and pays nobody.
 - A join takes one move, and neither train changes its place.
-- Pulling a train backward joins nothing, and nor does a train that rolls backward or sideways. It just stops.
+- A train that faces south and rolls into the back of another joins it. Pulling a train backward joins nothing, and nor does a train that rolls backward or sideways. It just stops.
 - A train that rests on a held one doesn't roll, and nor does anything that rests on it.
 - A train goes over the bank all in one piece. It's lost unless it faces south in the bay's column. Nobody can push or pull one into the river.
 - While you hold a train that's too long, the prompt says `too long to turn into the bay` in place of its worth. Any other train has its worth there, even one that's hemmed in.

@@ -1,5 +1,7 @@
 import server/scenarios { run_command }
 
+const readme: [u8] = embed "../README.md"
+
 fn with_tool(scene: fn()) { scenarios.run(main, autostart: false, scene) }
 
 test "a seed gives the same game each time" with scenarios {
@@ -63,4 +65,17 @@ test "a line that isn't text is only a bad command" with scenarios {
 test "a wrong option is refused" with scenarios {
   arguments = each("--level impossible", "--seed x")
   with_tool(() => { expect run_command(arguments).exit_code == 2 })
+}
+
+test "the README's first turn runs as it's shown" with scenarios {
+  with_tool(() => {
+    lines = run_command("--seed 3", input: "n grab w\n").stdout.lines().map(line => "{line}")
+    top = lines.find_where(line => line.starts_with("Round 1 ")) else panic("the lot is shown")
+    prompt = lines.find_where(line => line.ends_with("help):")) else panic("you're asked to move")
+
+    // A terminal echoes what's typed. The last line only says that the input has ended.
+    screen =
+      lines[top..=prompt].join("\n") + "\nn grab w\n" + lines[prompt + 1..lines.size - 1].join("\n")
+    expect readme.contains("```\n{screen}\n```")
+  })
 }
