@@ -80,7 +80,7 @@ Stet proves these for every position.
 - A move is accepted just when the rules allow it, and one that's refused changes nothing. Moves, the slope and closing time do just what the rules say, and never hang or crash.
 - Only a returned train changes a score, and it pays its worth once, to its owner. A train that's too long is never returned unless it's first unhooked.
 - After each line that you type, either the game is over or it's your turn and you have a move left. The game is over just when no cart is loose, which takes 16 rounds at most.
-- In round 16, each side plays for the biggest *lead*, which is its own money less its rival's once the store has closed. No other turn would give a bigger lead than the one that's chosen for the computer, on either level. None could make sure of a bigger lead than the one that's chosen for a hint.
+- In round 16, each side plays for the biggest *lead*, which is its own money less its rival's once the store has closed. The turn that's chosen for the computer is allowed, and no other would give it a bigger lead, on either level. The turn that's chosen for a hint is allowed too, and no other could make sure of a bigger lead, whatever the computer then does.
 
 The exact rules are in src/rules.stet, and `stet prove --list-claims` lists the claims. The proofs trust what Stet's library says of its own functions.
 
